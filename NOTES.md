@@ -1,0 +1,21 @@
+# Notes
+
+## Open questions
+SPEC.md is a short brief. These are the readings that the program follows.
+
+- **Who is the rival?** The computer. There's no game for two people.
+- **May a tailor leave a part that fits?** No. If a cut gives a part that fits, one panel is taken,
+  and the tailor only chooses which.
+- **What about a piece that already fits when the turn starts?** It may be picked up in place of
+  the cut. Otherwise a tailor could be forced to cut up the very panel that they need.
+- **When does the duel end?** When no piece on the table can give a panel to an order that's still
+  open. Equal fees are a draw.
+
+## Rules that must always hold
+1. Every cut runs straight from one edge of a piece to the opposite edge.
+2. No cloth appears or vanishes: the table, the panels and the scraps always make up the bolt.
+3. A panel counts only if its size, grain and motif match the order.
+4. No panel serves two garments.
+5. I'm paid for a garment once, and only when I have all of its panels.
+6. Cloth that could still give someone a panel is never thrown away.
+7. A move that's refused costs me nothing, and the duel always comes to an end.
