@@ -1,0 +1,119 @@
+// The rules of the duel: what a tailor may do in a turn, and what it earns.
+import ./bolt { Bolt }
+import ./cloth { Cut, Piece }
+import ./fitting { CutCount, matches }
+import ./orders { Deal, Garment, Need, Order, Panel, Tailor }
+
+// A piece, and the panel that it's taken as.
+pub data Pick { piece: Piece, need: Need }
+
+// One turn, which works on the offcut at index `at`. With no cut, the offcut is taken as it lies.
+pub data Move { at: Int, cut: Cut?, pick: Pick? }
+
+pub type Refusal = no_such_piece | cut_misses | does_not_fit | must_take
+
+pub type Game {
+  pub readonly deal: Frozen<Deal>,
+  pub readonly bolt: Bolt,
+  pub readonly wanted: List<Need>,  // The panels that the open orders still lack.
+  pub readonly turn: Tailor,
+}
+  // A panel is only ever taken for an order in its taker's book, and it matches that order.
+  claim every taken in @bolt.panels {
+    @deal.orders.has(taken.need.order())
+      and matches(@deal.print, taken.piece, taken.need.panel.shape)
+  }
+
+  claim every need in @wanted { @deal.orders.has(need.order()) }
+
+pub fn Game.new(take deal: Deal, first: Tailor) -> Game {
+  wanted = deal.orders.flat_map(order => order.needs())
+  Game { deal: Frozen.of(deal), bolt: Bolt(), wanted, turn: first }
+}
+
+pub fn Game.has_panel(self, need: Need) -> Bool { @bolt.panels.any(taken => taken.need == need) }
+
+pub fn Game.is_sewn(self, order: Order) -> Bool {
+  Panel.all.all(
+    panel => panel.garment != order.garment or @has_panel(Need { tailor: order.tailor, panel })
+  )
+}
+
+pub fn Game.earned(self, tailor: Tailor) -> Int {
+  claim result == Garment.all.sum(garment => fee_due(@bolt.panels, tailor, garment))
+
+  Garment.all.sum(garment => if @is_sewn(Order { tailor, garment }) { garment.fee } else { 0 })
+}
+
+// A garment pays all of its fee if this tailor holds every one of its panels, and otherwise
+// nothing.
+spec fn fee_due(panels: [bolt.Taken], tailor: Tailor, garment: Garment) -> Int {
+  lacks_one = any panel in Panel.all {
+    panel.garment == garment
+      and every taken in panels { taken.need.tailor != tailor or taken.need.panel != panel }
+  }
+
+  if lacks_one { 0 } else { garment.fee }
+}
+
+// Lists what the tailor on turn could take after this cut, or with no cut, as the offcut lies.
+// Where a piece would do for twin panels, such as two sleeves, both are listed.
+fn Game.picks(self, at: Int, cut: Cut?) -> List<Pick> {
+  piece = @bolt.offcuts.get(at) else fail Refusal.no_such_piece
+  line = cut else return @picks_of(piece)
+  (strip, rest) = piece.split(line) else fail Refusal.cut_misses
+  @picks_of(strip) + @picks_of(rest)
+}
+
+fn Game.picks_of(self, piece: Piece) -> List<Pick> {
+  @wanted
+    .filter(need => need.tailor == @turn and fitting.fits(@deal.print, piece, need.panel.shape))
+    .map(need => Pick { piece, need })
+}
+
+// Lists the turns that begin with this cut, or with no cut. There's more than one if the tailor has
+// a choice of what to take.
+pub fn Game.moves_for(self, at: Int, cut: Cut?) -> List<Move> {
+  var picks = @picks(at, cut)
+  if picks.is_empty() {
+    if cut is none { fail Refusal.does_not_fit }
+    return [Move { at, cut, pick: none }]
+  }
+
+  // Twin panels aren't a real choice.
+  picks.dedup_by(pick => (pick.piece, pick.need.panel.garment, pick.need.panel.shape))
+  picks.map(pick => Move { at, cut, pick })
+}
+
+pub fn Game.moves(self) -> List<Move> {
+  var moves = List<Move>()
+  for at, piece in @bolt.offcuts {
+    moves += @moves_for(at, none) catch :does_not_fit { [] }
+    for cut in piece.cuts() { moves += @moves_for(at, cut) }
+  }
+
+  moves
+}
+
+pub fn Game.play(edit self, move: Move) {
+  claim if fails { identical(self, old self) }
+  claim if succeeds { @turn != old @turn }
+
+  picks = @picks(move.at, move.cut)
+  if move.pick is some(pick) {
+    if not picks.has(pick) { fail Refusal.does_not_fit }
+  } else if not picks.is_empty() {
+    fail Refusal.must_take
+  } else if move.cut is none {
+    fail Refusal.does_not_fit
+  }
+
+  if move.cut is some(cut) { @bolt.cut(move.at, cut) }
+  if move.pick is some(pick) {
+    at = @bolt.offcuts.find(pick.piece) else panic("a pick is a part that's on the table")
+    @bolt.take_panel(at, pick.need)
+    @wanted.retain(need => need != pick.need)
+  }
+
+  @turn = @turn.other()
+}
