@@ -1,7 +1,7 @@
 // The rules of the duel: what a tailor may do in a turn, and what it earns.
 import ./bolt { Bolt }
 import ./cloth { Cut, Piece }
-import ./fitting { CutCount, matches }
+import ./fitting { CutCount, Spot, is_within, matches }
 import ./orders { Deal, Garment, Need, Order, Panel, Tailor }
 
 // A piece, and the panel that it's taken as.
@@ -26,6 +26,16 @@ pub type Game {
 
   claim every need in @wanted { @deal.orders.has(need.order()) }
 
+  // No scrap has a panel in it that an open order lacks.
+  claim every scrap in @bolt.scraps, need in @wanted { not holds(@deal.print, scrap, need.panel) }
+
+// Some rectangle within the piece would do for the panel.
+spec fn holds(print: [Spot], piece: Piece, panel: Panel) -> Bool {
+  any inner: Piece {
+    is_within(inner, piece) and matches(print, inner, panel.shape)
+  }
+}
+
 pub fn Game.new(take deal: Deal, first: Tailor) -> Game {
   wanted = deal.orders.flat_map(order => order.needs())
   Game { deal: Frozen.of(deal), bolt: Bolt(), wanted, turn: first }
@@ -37,6 +47,19 @@ pub fn Game.is_sewn(self, order: Order) -> Bool {
   Panel.all.all(
     panel => panel.garment != order.garment or @has_panel(Need { tailor: order.tailor, panel })
   )
+}
+
+pub fn Game.is_open(self, order: Order) -> Bool { @wanted.any(need => need.order() == order) }
+
+pub fn Game.is_over(self) -> Bool { @bolt.offcuts.is_empty() }
+
+// Returns the tailor who has earned more, or none if they're level.
+pub fn Game.leader(self) -> Tailor? {
+  Tailor.all.first_where(tailor => @earned(tailor) > @earned(tailor.other()))
+}
+
+pub fn Game.cuts_needed(self, piece: Piece, need: Need) -> CutCount? {
+  fitting.cuts_needed(@deal.print, piece, need.panel.shape)
 }
 
 pub fn Game.earned(self, tailor: Tailor) -> Int {
@@ -115,5 +138,29 @@ pub fn Game.play(edit self, move: Move) {
     @wanted.retain(need => need != pick.need)
   }
 
+  @close_lost_orders()
+  @sweep_scraps()
   @turn = @turn.other()
+}
+
+// An order is lost once a panel that it lacks can't be cut from anything on the table.
+fn Game.close_lost_orders(edit self) {
+  claim every need in old @wanted {
+    @wanted.has(need) or any lacking in old @wanted {
+      lacking.order() == need.order()
+        and every piece in @bolt.offcuts { not holds(@deal.print, piece, lacking.panel) }
+    }
+  }
+
+  out_of_reach =
+    @wanted.filter(need => @bolt.offcuts.all(piece => @cuts_needed(piece, need) is none))
+  @wanted.retain(need => out_of_reach.all(lacking => lacking.order() != need.order()))
+}
+
+// Useless pieces leave the table, so that nobody can stall by snipping at them.
+fn Game.sweep_scraps(edit self) {
+  for at in reverse 0..@bolt.offcuts.size {
+    piece = @bolt.offcuts[at]
+    if @wanted.all(need => @cuts_needed(piece, need) is none) { @bolt.scrap(at) }
+  }
 }

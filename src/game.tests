@@ -68,3 +68,25 @@ test "a move that breaks the rules is refused" {
 
   expect game.play(Move { at: 1, cut: top_two, pick }) fails :does_not_fit
 }
+
+test "an order is lost when its panel is ruined, and the cloth for it becomes scrap" {
+  var game = duel([:cap], [:apron])
+  snip(edit game, 0, :left, 3)
+  expect game.is_open(Order { tailor: :player, garment: :cap })
+
+  snip(edit game, 1, :left, 1)
+  expect not game.is_open(Order { tailor: :player, garment: :cap })
+  expect game.bolt.offcuts.map(piece => piece.size_text()) == ["15x9"]
+  expect game.bolt.scraps.size == 2 and not game.is_over()
+}
+
+test "the duel ends when no order is open, and the higher fees win" {
+  var game = duel([:cap], [:apron])
+  snip(edit game, 0, :left, 4)
+  expect game.leader() is none
+
+  // This takes the apron, and the mango with it.
+  snip(edit game, 1, :top, 3)
+  expect game.is_over() and game.moves().is_empty()
+  expect game.leader() == :rival
+}
