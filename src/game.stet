@@ -121,6 +121,9 @@ pub fn Game.moves(self) -> List<Move> {
 pub fn Game.play(edit self, move: Move) {
   claim if fails { identical(self, old self) }
   claim if succeeds { @turn != old @turn }
+  claim if succeeds {
+    0 <= turns_left(@bolt.offcuts) < turns_left(old @bolt.offcuts)
+  }
 
   picks = @picks(move.at, move.cut)
   if move.pick is some(pick) {
@@ -143,6 +146,9 @@ pub fn Game.play(edit self, move: Move) {
   @turn = @turn.other()
 }
 
+// The most turns that these pieces could last: cut into single squares, and each of those taken.
+spec fn turns_left(offcuts: [Piece]) -> Int { offcuts.sum(piece => 2 * piece.area() - 1) }
+
 // An order is lost once a panel that it lacks can't be cut from anything on the table.
 fn Game.close_lost_orders(edit self) {
   claim every need in old @wanted {
@@ -159,6 +165,8 @@ fn Game.close_lost_orders(edit self) {
 
 // Useless pieces leave the table, so that nobody can stall by snipping at them.
 fn Game.sweep_scraps(edit self) {
+  claim turns_left(@bolt.offcuts) <= turns_left(old @bolt.offcuts)
+
   for at in reverse 0..@bolt.offcuts.size {
     piece = @bolt.offcuts[at]
     if @wanted.all(need => @cuts_needed(piece, need) is none) { @bolt.scrap(at) }
