@@ -1,0 +1,70 @@
+// What the cloth on the table is worth to an order book.
+//
+// An open order is worth its fee, times the chance of getting each panel that it lacks. The rival
+// plays by these values, and the player is shown them.
+import ./cloth { Piece }
+import ./fitting { CutCount }
+import ./game { Game }
+import ./orders { Need, Tailor }
+
+// Worth is counted in hundredths of a coin.
+pub const cents_per_coin = 100
+
+// A rough guess at the chance, in percent, of getting a panel that's this many cuts away. Each cut
+// gives the other tailor a turn in which to spoil it.
+table chance(cuts: CutCount) -> Int {
+  0 => 80
+  1 => 65
+  2 => 45
+  3 => 35
+  4 => 30
+}
+
+// The best use that a tailor has for an offcut.
+pub data Appraisal { need: Need, cuts: CutCount, cents: Int }
+
+// Returns none if the offcut can't give any panel that the tailor wants.
+pub fn appraise(state: Game, piece: Piece, tailor: Tailor) -> Appraisal? {
+  uses_for(state, piece, tailor).max_by(appraisal => appraisal.cents)
+}
+
+pub fn uses_for(state: Game, piece: Piece, tailor: Tailor) -> List<Appraisal> {
+  state.wanted.filter(need => need.tailor == tailor).filter_map(need => {
+    cuts = try state.cuts_needed(piece, need)
+    Appraisal { need, cuts, cents: order_worth(state, need, cuts) }
+  })
+}
+
+// Returns the fees that the tailor has earned, and the worth of their open orders.
+pub fn book_worth(state: Game, tailor: Tailor) -> Int {
+  var cents = state.earned(tailor) * cents_per_coin
+  for order in state.deal.orders {
+    if order.tailor != tailor { continue }
+    need = state.wanted.first_where(need => need.order() == order) else continue
+    cents += order_worth(state, need, fewest_cuts(state, need))
+  }
+
+  cents
+}
+
+// Values the order that `need` belongs to, given that this panel is `cuts` away, and that the
+// order's other panels come from whichever offcuts suit them best.
+fn order_worth(state: Game, need: Need, cuts: CutCount) -> Int {
+  var cents = need.panel.garment.fee * cents_per_coin * chance(cuts) / 100
+  for other in state.wanted {
+    if other != need and other.order() == need.order() {
+      cents = cents * chance(fewest_cuts(state, other)) / 100
+    }
+  }
+
+  cents
+}
+
+fn fewest_cuts(state: Game, need: Need) -> CutCount {
+  var fewest: CutCount? = none
+  for piece in state.bolt.offcuts {
+    fewest = fitting.fewer(fewest, state.cuts_needed(piece, need))
+  }
+
+  fewest else panic("an order stays open only while each of its panels can be cut")
+}
