@@ -1,0 +1,73 @@
+import ./helpers { duel, snip }
+import ./orders { Order }
+
+fn reply(edit state: Game, skill: Skill) {
+  var rng = random.new(0)
+  state.play(choose(state, skill, edit rng))
+}
+
+test "finishes a garment that it's handed" {
+  var state = duel([:sash], [:cap])
+  snip(edit state, 0, :left, 3)
+  reply(edit state, each(Skill.all))
+  expect state.earned(:rival) == 26
+}
+
+test "spoils a rich panel that's one cut away" {
+  var state = duel([:cap], [:trousers])
+  snip(edit state, 0, :left, 3)
+  reply(edit state, each(Skill.all))
+  expect not state.is_open(Order { tailor: :player, garment: :cap })
+}
+
+// Tries every line of play, with no shortcuts.
+fn plain_lead(state: Game, turns: Int) -> Int {
+  if turns == 0 or state.is_over() {
+    return book_worth(state, state.turn) - book_worth(state, state.turn.other())
+  }
+
+  state.moves().map(move => plain_worth(state, move, turns)).max() else panic("no move")
+}
+
+fn plain_worth(state: Game, move: Move, turns: Int) -> Int {
+  var next = copy state
+  next.play(move) catch _ { panic("refused") }
+  -plain_lead(next, turns - 1)
+}
+
+test "the search finds as good a move as trying everything does" {
+  skill = each(Skill.all)
+  var compared = 0
+  for seed in 0..4 {
+    var state = Game(orders.deal(seed), :player), rng = random.new(seed)
+    while not state.is_over() {
+      // Trying everything four turns deep is only quick when little cloth is left.
+      if skill is not :master or state.moves().size <= 20 {
+        move = choose(state, skill, edit rng)
+        expect plain_worth(state, move, skill.turns_ahead) == plain_lead(state, skill.turns_ahead)
+        compared += 1
+      }
+
+      state.play(choose(state, :apprentice, edit rng))
+    }
+  }
+
+  expect compared >= 5
+}
+
+test "a journeyman beats an apprentice in most duels, and both finish garments" {
+  var wins = 0, apprentice_fees = 0
+  for seed in 0..20 {
+    var state = Game(orders.deal(seed), :player), rng = random.new(seed)
+    while not state.is_over() {
+      state.play(
+        choose(state, if state.turn is :player { :apprentice } else { :journeyman }, edit rng)
+      )
+    }
+
+    if state.leader() == :rival { wins += 1 }
+    apprentice_fees += state.earned(:player)
+  }
+
+  expect wins > 10 and apprentice_fees > 20 * 15
+}
