@@ -1,0 +1,153 @@
+// The words that the player reads about a duel: the order books, the offcuts and each turn.
+import ./cloth { bolt_height, bolt_width }
+import ./fitting { CutCount, Shape }
+import ./game { Game, Move, Pick }
+import ./orders { Order, Tailor }
+import ./picture { label }
+import ./valuation { Appraisal, cents_per_coin }
+
+// The table and both order books.
+pub fn overview(state: Game) -> List<Text> {
+  var lines = picture.draw(state.bolt, state.deal.print) + books(state)
+  if not state.is_over() { lines += [legend, ""] + offcuts(state) }
+  lines
+}
+
+const legend: Text = "(↔ ↕ must lie as written, for the grain.  @ * centered motif.  ✓ taken.)"
+const column_width = 38
+
+fn side_by_side(left: Str, right: Str) -> Text {
+  "{left.pad_end(column_width - 1)} {right}".trim_end()
+}
+
+fn books(state: Game) -> List<Text> {
+  mine = book(state, :player)
+  hers = book(state, :rival)
+  List.filled_by(
+    max(mine.size, hers.size),
+    row => side_by_side(mine.get(row) else "", hers.get(row) else ""),
+  )
+}
+
+fn book(state: Game, tailor: Tailor) -> List<Text> {
+  owner = if tailor is :player { "Your" } else { "Ama's" }
+  var lines: List<Text> = ["{owner} orders: {state.earned(tailor)} earned"]
+  for order in state.deal.book(tailor) {
+    fee = "{order.garment.fee}".pad_start(3)
+    lines.push("{fee} {order.garment.name.pad_end(10)} {progress(state, order)}")
+  }
+
+  lines
+}
+
+fn progress(state: Game, order: Order) -> Text {
+  if state.is_sewn(order) { return "✓ sewn" }
+  if not state.is_open(order) { return "lost" }
+  order.needs()
+    .map(need => if state.has_panel(need) { "✓" } else { shape_text(need.panel.shape) })
+    .join("  ")
+}
+
+// Sizes are width by height, so a panel that goes across the grain has its short side first.
+fn shape_text(shape: Shape) -> Text {
+  outline = match shape.grain {
+    :along => "{shape.long}x{shape.short}↔"
+    :across => "{shape.short}x{shape.long}↕"
+    :either => "{shape.long}x{shape.short}"
+  }
+
+  if shape.motif is some(motif) { outline + picture.symbol(motif) } else { outline }
+}
+
+fn offcuts(state: Game) -> List<Text> {
+  var lines: List<Text> = [side_by_side("Offcut  Worth to you", "Worth to Ama")]
+  for at, piece in state.bolt.offcuts {
+    name = "{label(at)} {piece.size_text()}".pad_end(8)
+    mine = valuation.appraise(state, piece, :player).map(best => appraisal_text(best))
+    hers = valuation.appraise(state, piece, :rival).map(best => appraisal_text(best))
+    lines.push(side_by_side(name + (mine else "   -"), hers else "   -"))
+  }
+
+  lines
+}
+
+// Lists every panel that one offcut could give, for each tailor.
+pub fn uses(state: Game, at: Size) -> List<Text> {
+  piece = state.bolt.offcuts[at]
+  var lines = List<Text>()
+  for tailor in Tailor.all {
+    whom = if tailor is :player { "you" } else { "Ama" }
+    appraisals = valuation.uses_for(state, piece, tailor).sorted_by(each => -each.cents)
+    offer = if appraisals.is_empty() { " nothing." } else { ":" }
+    lines.push("{label(at)}, the {piece.size_text()}, could give {whom}{offer}")
+    for appraisal in appraisals {
+      panel = appraisal.need.panel
+      lines.push("{appraisal_text(appraisal)}: the {panel.title}, {shape_text(panel.shape)}")
+    }
+  }
+
+  lines
+}
+
+fn appraisal_text(appraisal: Appraisal) -> Text {
+  coins = (F64(appraisal.cents) / F64(cents_per_coin)).to_fixed(1).pad_start(4)
+  "{coins} {appraisal.need.panel.garment.name}, {distance_text(appraisal.cuts)}"
+}
+
+fn distance_text(cuts: CutCount) -> Text {
+  if cuts == 0 { "fits now" } else { cuts.with_noun("cut", "cuts") }
+}
+
+pub fn pick_text(pick: Pick) -> Text {
+  panel = pick.need.panel
+  "the {pick.piece.size_text()} as the {panel.title} of the {panel.garment.name}"
+}
+
+// Tells what a turn did. It names pieces by size, because their letters change from turn to turn.
+pub fn turn(before: Game, move: Move, after: Game) -> List<Text> {
+  is_mine = before.turn is :player
+  piece = before.bolt.offcuts[move.at]
+  var lines = List<Text>()
+  if move.cut is some(cut) {
+    verb = if is_mine { "You cut" } else { "Ama cuts" }
+    lines.push("{verb} {cut.depth} off the {cut.side.name} of the {piece.size_text()}.")
+  }
+
+  if move.pick is some(pick) {
+    lines.push("{if is_mine { "You take" } else { "Ama takes" }} {pick_text(pick)}.")
+  }
+
+  for order in before.deal.orders {
+    if not before.is_open(order) or after.is_open(order) { continue }
+    whose = if order.tailor is :player { "Your" } else { "Ama's" }
+    ending = if after.is_sewn(order) {
+      "is finished, and earns {order.garment.fee}!"
+    } else {
+      "is lost: no cloth is left for it."
+    }
+
+    lines.push("  {whose} {order.garment.name} order {ending}")
+  }
+
+  swept = after.bolt.scraps[before.bolt.scraps.size..]
+  if not swept.is_empty() {
+    lines.push("  To the scrap basket: {swept.map(scrap => scrap.size_text()).join(", ")}.")
+  }
+
+  lines
+}
+
+pub fn verdict(state: Game) -> List<Text> {
+  mine = state.earned(:player)
+  hers = state.earned(:rival)
+  panels = state.bolt.panels.sum(taken => taken.piece.area())
+  scraps = state.bolt.scraps.sum(scrap => scrap.area())
+  [
+    "The table is bare. Of {bolt_width * bolt_height} squares, {panels} became panels and {scraps} scraps.",
+    match state.leader() {
+      some(:player) => "You win, {mine} to {hers}."
+      some(:rival) => "Ama wins, {hers} to {mine}."
+      none => "It's a draw, at {mine} each."
+    },
+  ]
+}

@@ -1,0 +1,70 @@
+import ./cloth { Cut, Side }
+import ./helpers { duel, snip }
+
+fn told(edit state: Game, at: Int, side: Side, depth: Int) -> Text {
+  before = copy state
+  move = state.moves_for(at, Cut { side, depth })[0]
+  state.play(move)
+  turn(before, move, state).join("\n")
+}
+
+test "the books show what's taken, what's lacking and what's lost" {
+  var state = duel([:headwrap, :shirt, :cap], [:trousers, :dress])
+  snip(edit state, 0, :left, 2)
+  snip(edit state, 0, :left, 5)
+  snip(edit state, 1, :bottom, 3)
+  expect books(state).join("\n") == """
+    Your orders: 0 earned                 Ama's orders: 0 earned
+      5 headwrap   5x2                     12 trousers   5x2↔  5x2↔
+     19 shirt      4x3  ✓  2x3↕            15 dress      4x2  3x1@
+     26 cap        lost
+    """
+}
+
+test "each offcut is valued for both books" {
+  var state = duel([:trousers], [:cap])
+  snip(edit state, 0, :left, 3)
+  expect offcuts(state).join("\n") == """
+    Offcut  Worth to you                  Worth to Ama
+    A 15x9   2.4 trousers, 2 cuts            -
+    B 3x9      -                          16.9 cap, 1 cut
+    """
+  expect uses(state, 1).join("\n") == """
+    B, the 3x9, could give you nothing.
+    B, the 3x9, could give Ama:
+    16.9 cap, 1 cut: the crown, 3x3@
+    """
+}
+
+test "a duel is told turn by turn" {
+  var state = duel([:cap], [:waistcoat, :headwrap])
+  expect told(edit state, 0, :left, 5) == "You cut 5 off the left of the 18x9."
+  expect told(edit state, 1, :top, 2) == """
+    Ama cuts 2 off the top of the 5x9.
+    Ama takes the 5x2 as the cloth of the headwrap.
+      Your cap order is lost: no cloth is left for it.
+      Ama's headwrap order is finished, and earns 5!
+    """
+  expect told(edit state, 1, :left, 1) == """
+    You cut 1 off the left of the 5x7.
+      To the scrap basket: 1x7.
+    """
+}
+
+test "the verdict names the winner and accounts for the cloth" {
+  var won = duel([:cap], [])
+  snip(edit won, 0, :left, 3)
+  var drawn = copy won
+  snip(edit won, 0, :bottom, 1)
+  snip(edit won, 0, :top, 3)
+  expect verdict(won)
+    == ["The table is bare. Of 162 squares, 9 became panels and 153 scraps.", "You win, 26 to 0."]
+
+  snip(edit drawn, 0, :left, 1)
+  expect verdict(drawn)[1] == "It's a draw, at 0 each."
+
+  var lost = duel([], [:cap])
+  snip(edit lost, 0, :left, 3)
+  snip(edit lost, 0, :top, 3)
+  expect verdict(lost)[1] == "Ama wins, 26 to 0."
+}
