@@ -1,0 +1,55 @@
+// Reads a line that the player typed.
+import ./cloth { Cut, Side }
+
+// An offcut is named by its label, in capitals. Whether there is such an offcut isn't known here.
+pub type Command =
+  | cut(label: Text, Cut)
+  | pick_up(label: Text)
+  | value(label: Text)
+  | choose(Int)
+  | hint
+  | look
+  | help
+  | quit
+  | blank
+
+pub const summary = """
+  Commands (a side may be just its first letter, and "cut" may be left out):
+    cut A left 3   cut a strip 3 deep off offcut A's left, right, top or bottom
+    take B         pick up an offcut that fits as it lies, in place of a cut
+    value B        list all that an offcut could give to each order book
+    hint           ask what Ama would do in your place
+    look           show the table again
+    help, quit
+  """
+
+// Returns none if the line isn't a command.
+pub fn parse(line: Str) -> Command? {
+  lowered = line.lower_ascii()
+  match lowered.words().list() {
+    [] => :blank
+    ["hint"] => :hint
+    ["look"] => :look
+    ["help"] | ["?"] => :help
+    ["quit"] => :quit
+    [number] => :choose(try number.to_int())
+    ["take", label] => :pick_up(try parse_label(label))
+    ["value", label] => :value(try parse_label(label))
+    ["cut", label, side, depth] | [label, side, depth] =>
+      :cut(try parse_label(label), Cut { side: try parse_side(side), depth: try depth.to_int() })
+    else => none
+  }
+}
+
+fn parse_label(word: Str) -> Text? {
+  if word.bytes.all(byte => byte.is_letter()) { word.upper_ascii() } else { none }
+}
+
+fn parse_side(word: Str) -> Side? {
+  Side.all.first_where(side => word == side.name or word == side.name.first_bytes(1))
+}
+
+// Writes a move the way that the player would type it.
+pub fn spell(label: Str, cut: Cut?) -> Text {
+  if cut is some(line) { "cut {label} {line.side.name} {line.depth}" } else { "take {label}" }
+}
