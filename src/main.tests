@@ -1,0 +1,42 @@
+import server/scenarios { becomes_true, run_command, start_command }
+
+const unfinished = "You put down your shears, and leave the duel unfinished.\n"
+
+fn with_program(scene: fn()) { scenarios.run(main, autostart: false, scene) }
+
+test "each line is answered as it's typed" with scenarios {
+  with_program(() => {
+    process = start_command("--seed 7")
+    expect becomes_true(1s, () => process.stdout().ends_with("Your cut?\n"))
+    process.type_text("cut A left 4\n")
+    expect becomes_true(1s, () => process.stdout().ends_with("""
+      You cut 4 off the left of the 18x9.
+      Ama cuts 4 off the top of the 14x9.
+      Your cut?
+
+      """))
+
+    process.type_text("quit\n")
+    expect process.wait_for_exit(1s) == 0
+    expect process.stdout().ends_with(unfinished)
+  })
+}
+
+test "the end of the input leaves the duel, even after bytes that aren't text" with scenarios {
+  with_program(() => {
+    run = run_command("", input: [0xff, 0x1b, '\n'])
+    expect run.exit_code == 0
+    expect run.stdout.ends_with(
+      "That isn't a command. Try \"cut A left 3\", or \"help\".\n{unfinished}"
+    )
+  })
+}
+
+test "the options choose the deal, the rival and who starts" with scenarios {
+  with_program(() => {
+    shown = run_command("--seed 12 --rival journeyman --second").stdout
+    expect shown.starts_with("TAILORS SHARING A BOLT: deal 12, against Ama the journeyman\n")
+    expect shown.contains("Ama cuts") and not run_command("--seed 12").stdout.contains("Ama cuts")
+    expect run_command(each("--rival wizard", "--seed x")).exit_code == 2
+  })
+}

@@ -1,0 +1,95 @@
+import ./helpers { duel, snip }
+
+// The player is on turn, and B is a 5x9 whose top would do for a headwrap or a trouser leg.
+fn with_a_strip() -> Session {
+  var state = duel([:headwrap, :trousers], [:shirt])
+  snip(edit state, 0, :left, 5)
+  snip(edit state, 0, :right, 1)
+  Session { state, skill: :apprentice, rng: random.new(0) }
+}
+
+table Mistake | line: Str      | answer: Str {
+  nonsense    | "sew it"       | "That isn't a command. Try \"cut A left 3\", or \"help\"."
+  no_offcut   | "cut Q left 1" | "There's no offcut Q on the table."
+  no_value    | "value Q"      | "There's no offcut Q on the table."
+  on_the_edge | "b l 5"        | "B is 5x9, so that cut would miss it. Leave some cloth on both sides."
+  negative    | "b t -1"       | "B is 5x9, so that cut would miss it. Leave some cloth on both sides."
+  no_fit      | "take b"       | "B is 5x9, and doesn't fit any of your orders as it lies."
+  no_choice   | "1"            | "There's no choice 1.\nYour cut?"
+}
+
+test "a mistake is explained, and doesn't cost the turn" {
+  mistake = each(Mistake.all)
+  var sitting = with_a_strip()
+  expect sitting.respond(mistake.line).join("\n") == mistake.answer
+  expect sitting.state == with_a_strip().state
+}
+
+test "a piece that suits two garments waits for my choice" {
+  var sitting = with_a_strip()
+  expect sitting.respond("b top 2").join("\n") == """
+    Which will you take? Type its number, or make a different cut.
+      1. the 5x2 as the cloth of the headwrap
+      2. the 5x2 as the left leg of the trousers
+    """
+  expect sitting.respond(each("0", "3"))[0].starts_with("There's no choice")
+  expect sitting.state == with_a_strip().state
+
+  expect sitting.respond("2").has("You take the 5x2 as the left leg of the trousers.")
+  expect sitting.state.earned(:player) == 0 and sitting.state.turn == :player
+}
+
+test "a different cut withdraws the choice" {
+  var sitting = with_a_strip()
+  _ = sitting.respond("b top 2")
+  expect sitting.respond("a top 4").has("You cut 4 off the top of the 12x9.")
+  expect sitting.respond("1")[0] == "There's no choice 1."
+}
+
+test "an offcut that fits can be picked up" {
+  var state = duel([:headwrap, :sash], [:shirt])
+  snip(edit state, 0, :left, 5)
+  snip(edit state, 1, :top, 2)
+  var sitting = Session { state, skill: :apprentice, rng: random.new(0) }
+  expect sitting.respond("take c").has("  Your headwrap order is finished, and earns 5!")
+}
+
+test "asking questions doesn't change the duel" (seed: Int) {
+  var quiet = start(seed, :apprentice, :player).0
+  var curious = copy quiet
+  for line in ["hint", "look", "value a", "help", ""] { _ = curious.respond(line) }
+  expect curious.respond("a l 9") == quiet.respond("a l 9")
+}
+
+// Few labels and small numbers, so that many of these lines are real moves.
+type Small = Int where 0 <= it <= 6
+type Typed = cut(Small, cloth.Side, Small) | pick_up(Small) | choose(Small) | other(Text)
+
+test "whatever I type, it's my turn again or the duel is over" (seed: Int, typed: List<Typed>) {
+  var sitting = start(seed, :apprentice, :rival).0
+  for entry in typed {
+    if sitting.is_finished() { break }
+    answer = sitting.respond(match entry {
+      :cut(at, side, depth) => "{label(at)} {side.name} {depth}"
+      :pick_up(at) => "take {label(at)}"
+      :choose(number) => "{number}"
+      :other(text) => text
+    })
+
+    expect sitting.is_finished() or (sitting.state.turn == :player and not answer.is_empty())
+  }
+}
+
+test "following the hints plays a duel to its verdict, within 80 columns" (seed: Int) {
+  var sitting = start(seed, :apprentice, :player).0, answer = List<Text>()
+  while not sitting.is_finished() {
+    advice = sitting.respond("hint")[0].trim_prefix("In your place, Ama would ").trim_suffix(".")
+    before = copy sitting.state
+    answer = sitting.respond(advice.cut(',').0)
+    if not sitting.choices.is_empty() { answer = sitting.respond("1") }
+    expect sitting.state != before
+    expect answer.all(line => line.char_count() <= 80)
+  }
+
+  expect answer.last_items(2) == report.verdict(sitting.state)
+}
