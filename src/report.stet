@@ -2,7 +2,7 @@
 import ./cloth { bolt_height, bolt_width }
 import ./fitting { CutCount, Shape }
 import ./game { Game, Move, Pick }
-import ./orders { Order, Tailor }
+import ./orders { Need, Order, Tailor }
 import ./picture { label }
 import ./valuation { Appraisal, cents_per_coin }
 
@@ -13,7 +13,7 @@ pub fn overview(state: Game) -> List<Text> {
   lines
 }
 
-const legend: Text = "(↔ ↕ must lie as written, for the grain.  @ * centered motif.  ✓ taken.)"
+const legend: Text = "(↔ ↕ can't be turned   @ * centered motif   :B within one cut of B   ✓ taken)"
 const column_width = 38
 
 fn side_by_side(left: Str, right: Str) -> Text {
@@ -43,9 +43,15 @@ fn book(state: Game, tailor: Tailor) -> List<Text> {
 fn progress(state: Game, order: Order) -> Text {
   if state.is_sewn(order) { return "✓ sewn" }
   if not state.is_open(order) { return "lost" }
-  order.needs()
-    .map(need => if state.has_panel(need) { "✓" } else { shape_text(need.panel.shape) })
-    .join("  ")
+  order.needs().map(need => need_text(state, need)).join("  ")
+}
+
+// An offcut's row shows only its best use, so this is where the player sees what's within reach.
+fn need_text(state: Game, need: Need) -> Text {
+  if state.has_panel(need) { return "✓" }
+  shape = shape_text(need.panel.shape)
+  near = state.bolt.offcuts.find_where(piece => state.cuts_needed(piece, need) is some(0 | 1))
+  if near is some(at) { "{shape}:{label(at)}" } else { shape }
 }
 
 // Sizes are width by height, so a panel that goes across the grain has its short side first.

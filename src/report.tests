@@ -8,15 +8,15 @@ fn told(edit state: Game, at: Int, side: Side, depth: Int) -> Text {
   turn(before, move, state).join("\n")
 }
 
-test "the books show what's taken, what's lacking and what's lost" {
+test "the books show what's taken, lacking, within one cut and lost" {
   var state = duel([:headwrap, :shirt, :cap], [:trousers, :dress])
   snip(edit state, 0, :left, 2)
   snip(edit state, 0, :left, 5)
   snip(edit state, 1, :bottom, 3)
   expect books(state).join("\n") == """
     Your orders: 0 earned                 Ama's orders: 0 earned
-      5 headwrap   5x2                     12 trousers   5x2↔  5x2↔
-     19 shirt      4x3  ✓  2x3↕            15 dress      4x2  3x1@
+      5 headwrap   5x2:B                   12 trousers   5x2↔:C  5x2↔:C
+     19 shirt      4x3  ✓  2x3↕:B          15 dress      4x2:B  3x1@
      26 cap        lost
     """
 }
