@@ -70,7 +70,7 @@ test "a move that breaks the rules is refused" {
 }
 
 test "an order is lost when its panel is ruined, and the cloth for it becomes scrap" {
-  var game = duel([:cap], [:apron])
+  var game = duel([:cap], [:trousers])
   snip(edit game, 0, :left, 3)
   expect game.is_open(Order { tailor: :player, garment: :cap })
 
@@ -86,7 +86,7 @@ test "the duel ends when no order is open, and the higher fees win" {
   expect game.leader() is none
 
   // This takes the apron, and the mango with it.
-  snip(edit game, 1, :top, 3)
+  snip(edit game, 1, :top, 2)
   expect game.is_over() and game.moves().is_empty()
   expect game.leader() == :rival
 }

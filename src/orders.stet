@@ -27,7 +27,7 @@ pub table Garment | fee: Int {
 
 pub table Panel   | garment: Garment | title: Str     | shape: Shape {
   headwrap_cloth  | :headwrap        | "cloth"        | Shape { long: 5, short: 2 }
-  apron_front     | :apron           | "front"        | Shape { long: 4, short: 3 }
+  apron_front     | :apron           | "front"        | Shape { long: 4, short: 2 }
   sash_band       | :sash            | "band"         | Shape { long: 6, short: 2 }
   trousers_left   | :trousers        | "left leg"     | Shape { long: 5, short: 2, grain: :along }
   trousers_right  | :trousers        | "right leg"    | Shape { long: 5, short: 2, grain: :along }

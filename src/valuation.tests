@@ -24,6 +24,6 @@ test "a book gains as its panel comes closer, and is worth just its fees at the 
   expect book_worth(state, :rival) == 225
   snip(edit state, 0, :left, 4)
   expect book_worth(state, :rival) == 325
-  snip(edit state, 1, :top, 3)
+  snip(edit state, 1, :top, 2)
   expect book_worth(state, :rival) == 500 and book_worth(state, :player) == 0
 }
