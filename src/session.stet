@@ -101,7 +101,7 @@ fn Session.hint(self) -> Text {
   var rng = copy @rng
   move = rival.choose(@state, @skill, edit rng)
   taking = if move.pick is some(pick) { ", to get {report.pick_text(pick)}" } else { "" }
-  "In your place, Ama would {commands.spell(label(move.at), move.cut)}{taking}."
+  "Hint: {commands.spell(label(move.at), move.cut)}{taking}."
 }
 
 fn Session.play_round(edit self, move: Move) -> List<Text> {

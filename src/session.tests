@@ -83,12 +83,13 @@ test "whatever I type, it's my turn again or the duel is over" (seed: Int, typed
 test "following the hints plays a duel to its verdict, within 80 columns" (seed: Int) {
   var sitting = start(seed, :apprentice, :player).0, answer = List<Text>()
   while not sitting.is_finished() {
-    advice = sitting.respond("hint")[0].trim_prefix("In your place, Ama would ").trim_suffix(".")
+    hint = sitting.respond("hint")[0]
+    advice = hint.trim_prefix("Hint: ").trim_suffix(".")
     before = copy sitting.state
     answer = sitting.respond(advice.cut(',').0)
     if not sitting.choices.is_empty() { answer = sitting.respond("1") }
     expect sitting.state != before
-    expect answer.all(line => line.char_count() <= 80)
+    expect hint.char_count() <= 80 and answer.all(line => line.char_count() <= 80)
   }
 
   expect answer.last_items(2) == report.verdict(sitting.state)
