@@ -1,0 +1,41 @@
+#!/bin/sh
+# Plays the built program, $PROGRAM, through pipes. It runs in an empty folder.
+set -eu
+
+# Plays a whole duel against the master by asking for a hint each turn, and following it.
+# This would hang if an answer were left in a buffer, so the program has a time limit.
+mkfifo typed shown
+timeout 50 "$PROGRAM" --seed 3 --rival master < typed > shown &
+duel=$!
+exec 3> typed
+while IFS= read -r line; do
+  printf '%s\n' "$line" >> transcript
+  case $line in
+    "Your cut?") echo hint >&3 ;;
+    "Which will you take?"*) echo 1 >&3 ;;
+    "Hint: "*)
+      advice=${line#Hint: }
+      echo "${advice%%[,.]*}" >&3
+      ;;
+  esac
+done < shown
+exec 3>&-
+wait "$duel"
+
+grep -q 'order is finished, and earns' transcript
+tail -n 1 transcript | grep -Eq "^(You win|Ama wins|It's a draw), "
+
+# The panels and the scraps add up to the bolt.
+sum=$(sed -n 's/.*Of 162 squares, \([0-9]*\) became panels and \([0-9]*\) scraps\./\1 + \2/p' transcript)
+[ $(($sum)) -eq 162 ]
+
+# A line of 20 MB and a flood of mistakes are each answered, and the duel goes on.
+{
+  head -c 20000000 /dev/zero | tr '\0' x
+  echo
+  yes 'cut A left 18' | head -n 100000
+  echo 'cut A left 4'
+} | "$PROGRAM" --seed 3 > flood
+[ "$(grep -c "That isn't a command" flood)" -eq 1 ]
+[ "$(grep -c 'that cut would miss' flood)" -eq 100000 ]
+grep -q 'You cut 4 off the left of the 18x9' flood
