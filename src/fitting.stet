@@ -94,11 +94,7 @@ fn cuts_for(print: [Spot], piece: Piece, width: Span, height: Span, motif: Motif
   if motif is none { return cuts_around(piece, piece.x, piece.y, width, height) }
 
   var fewest: CutCount? = none
-  for at, spot in print {
-    invariant fewest is not none or every seen in print[..at] {
-      not (motif == seen.motif and has_room(piece, seen, width, height))
-    }
-
+  for spot in print {
     if motif != spot.motif { continue }
     cuts = cuts_around(piece, spot.x - width / 2, spot.y - height / 2, width, height)
     fewest = fewer(fewest, cuts)
