@@ -1,15 +1,7 @@
 # Notes
 
 ## Open questions
-SPEC.md is a short brief. These are the readings that the program follows.
-
-- **Who is the rival?** The computer. There's no game for two people.
-- **May a tailor leave a part that fits?** No. If a cut gives a part that fits, one panel is taken,
-  and the tailor only chooses which.
-- **What about a piece that already fits when the turn starts?** It may be picked up in place of
-  the cut. Otherwise a tailor could be forced to cut up the very panel that they need.
-- **When does the duel end?** When no piece on the table can give a panel to an order that's still
-  open. Equal fees are a draw.
+None.
 
 ## Rules that must always hold
 1. Every cut runs straight from one edge of a piece to the opposite edge.
@@ -21,6 +13,10 @@ SPEC.md is a short brief. These are the readings that the program follows.
 7. A move that's refused costs me nothing, and the duel always comes to an end.
 
 ## Other rules
+- The rival is always the computer. There's no game for two people.
+- If a cut gives a part that fits, a panel has to be taken, and the tailor only chooses which.
+- The duel ends when no piece on the table can give a panel to an order that's still open. Equal
+  fees are a draw.
 - Both books have fees of 5, 12, 15, 19 and 26, and never the same garment.
 - A plain panel may have motifs anywhere on it, and a centered motif may have others around it.
 - A turn takes at most one panel, even if both parts of the cut fit. The other stays on the table.
