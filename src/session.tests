@@ -39,6 +39,72 @@ test "a piece that suits two garments waits for my choice" {
   expect sitting.state.earned(:player) == 0 and sitting.state.turn == :player
 }
 
+// Starts a duel against the apprentice, and makes the first cut.
+fn opened(seed: Int, first_cut: Str) -> Session {
+  var sitting = start(seed, :apprentice, :player).0
+  _ = sitting.respond(first_cut)
+  sitting
+}
+
+fn choices_after(edit sitting: Session, cut: Str) -> List<Text> {
+  sitting.respond(cut)[0].lines()[1..].map(line => "{line}")
+}
+
+test "the choices name their halves, starting with the side that I typed" {
+  var sitting = opened(21, "cut A top 3")
+  expect choices_after(edit sitting, "cut C top 3") == [
+    "  1. the top 3x3 as the back of the waistcoat",
+    "  2. the bottom 3x3 as the back of the waistcoat",
+  ]
+  expect choices_after(edit sitting, "cut C bottom 3") == [
+    "  1. the bottom 3x3 as the back of the waistcoat",
+    "  2. the top 3x3 as the back of the waistcoat",
+  ]
+
+  sitting = opened(30, "cut A left 6")
+  expect choices_after(edit sitting, "cut C right 3") == [
+    "  1. the right 3x3 as the back of the waistcoat",
+    "  2. the left 3x3 as the back of the waistcoat",
+  ]
+
+  sitting = opened(17, "cut A top 3")
+  expect choices_after(edit sitting, "cut C top 3") == [
+    "  1. the top 4x3 as the body of the blouse",
+    "  2. the top 4x3 as the body of the shirt",
+    "  3. the bottom 4x3 as the body of the blouse",
+    "  4. the bottom 4x3 as the body of the shirt",
+  ]
+}
+
+test "Ama gets the half that I leave, and the reports name neither" {
+  (cut, reply) = each(
+    ("cut C top 3", "Ama takes the 2x3 as the left sleeve of the shirt."),
+    ("cut C bottom 3", "Ama takes the 3x3 as the crown of the cap."),
+  )
+
+  var sitting = opened(21, "cut A top 3")
+  _ = sitting.respond(cut)
+  told = sitting.respond("2")
+  expect told.has("You take the 3x3 as the back of the waistcoat.") and told.has(reply)
+}
+
+test "a hint to halve an offcut says which half to take" {
+  var sitting = opened(1, "cut A left 3")
+  expect sitting.respond("hint")
+    == ["Hint: cut B top 3, to get the bottom 3x3 as the crown of the cap."]
+  expect choices_after(edit sitting, "cut B top 3") == [
+    "  1. the top 3x3 as the back of the waistcoat",
+    "  2. the bottom 3x3 as the back of the waistcoat",
+    "  3. the bottom 3x3 as the crown of the cap",
+  ]
+}
+
+test "parts of different sizes are named by size alone" {
+  var sitting = opened(1, "cut A left 6")
+  expect choices_after(edit sitting, "cut C top 4")
+    == ["  1. the 2x4 as the body of the dress", "  2. the 2x5 as the cloth of the headwrap"]
+}
+
 test "a different cut withdraws the choice" {
   var sitting = with_a_strip()
   _ = sitting.respond("b top 2")
