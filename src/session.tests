@@ -1,3 +1,5 @@
+import ./bolt { Taken }
+import ./cloth { Piece, Side }
 import ./helpers { duel, snip }
 
 // The player is on turn, and B is a 5x9 whose top would do for a headwrap or a trouser leg.
@@ -129,7 +131,7 @@ test "asking questions doesn't change the duel" (seed: Int) {
 
 // Few labels and small numbers, so that many of these lines are real moves.
 type Small = Int where 0 <= it <= 6
-type Typed = cut(Small, cloth.Side, Small) | pick_up(Small) | choose(Small) | other(Text)
+type Typed = cut(Small, Side, Small) | pick_up(Small) | choose(Small) | other(Text)
 
 test "whatever I type, it's my turn again or the duel is over" (seed: Int, typed: List<Typed>) {
   var sitting = start(seed, :apprentice, :rival).0
@@ -159,4 +161,97 @@ test "following the hints plays a duel to its verdict, within 80 columns" (seed:
   }
 
   expect answer.last_items(2) == report.verdict(sitting.state)
+}
+
+// Returns the panel that the player took between two positions.
+fn gained(before: Game, after: Game) -> Taken {
+  after.bolt.panels[before.bolt.panels.size..].first_where(taken => taken.need.tailor == :player)
+    else panic("the player took nothing")
+}
+
+// Says what was taken from an offcut, going just by where the two lie in the picture.
+fn as_seen(taken: Taken, offcut: Piece) -> Text {
+  Taken { piece, need } = taken
+  half = if 2 * piece.area() != offcut.area() {
+    ""
+  } else if piece.width < offcut.width {
+    if piece.x == offcut.x { "left " } else { "right " }
+  } else {
+    if piece.y == offcut.y { "top " } else { "bottom " }
+  }
+
+  size = "{piece.width}x{piece.height}"
+  "the {half}{size} as the {need.panel.title} of the {need.panel.garment.name}"
+}
+
+// Returns what each line of the list offers, without its number.
+fn offers(sitting: Session) -> List<Text> {
+  sitting.prompt().lines()[1..].map(line => "{line.cut_text(". ").1 else panic("no number")}")
+}
+
+// Lists every way to start a turn on this piece, with each cut measured from both sides.
+fn openings(piece: Piece) -> List<Cut?> {
+  var cuts: List<Cut?> = [none]
+  for side in Side.all {
+    for depth in 1..piece.extent(side) { cuts.push(Cut { side, depth }) }
+  }
+
+  cuts
+}
+
+// Returns the session at each of the player's turns in one duel. The player cuts at random, which
+// leaves more kinds of offcut about than good play does.
+fn turns_of(seed: Int) -> List<Session> {
+  var sitting = start(seed, :apprentice, :player).0, rng = random.new(seed)
+  var turns = List<Session>()
+  while not sitting.is_finished() {
+    turns.push(sitting)
+    _ = sitting.play_round(rng.choice(sitting.state.moves()) else panic("no move"))
+  }
+
+  turns
+}
+
+test "the lines of every list differ, and each names the piece that it gives me" (seed: Int) {
+  for sitting in turns_of(seed) {
+    for at, offcut in sitting.state.bolt.offcuts {
+      for cut in openings(offcut) {
+        moves = sitting.state.moves_for(at, cut) catch :does_not_fit { [] }
+        if moves.size < 2 { continue }
+
+        var asked = copy sitting
+        _ = asked.respond(commands.spell(label(at), cut))
+        lines = offers(asked)
+        expect Set.of(lines).size == moves.size
+        for index, line in lines {
+          var chosen = copy asked
+          _ = chosen.respond("{index + 1}")
+          expect line == as_seen(gained(sitting.state, chosen.state), offcut)
+        }
+      }
+    }
+  }
+}
+
+test "doing as a hint says gets me the very piece that Ama would take" (seed: Int) {
+  for sitting in turns_of(seed) {
+    var rng = copy sitting.rng
+    meant = rival.choose(sitting.state, sitting.skill, edit rng)
+    pick = meant.pick else continue
+
+    var follower = copy sitting
+    hint = follower.respond("hint")[0]
+    (command, some(offer)) = hint.trim_prefix("Hint: ").trim_suffix(".").cut_text(", to get ")
+      else panic("the hint doesn't say what to get")
+    _ = follower.respond(command)
+    if not follower.choices.is_empty() {
+      lines = offers(follower)
+      expect lines.count(line => line == offer) == 1
+      _ = follower.respond("{(lines.find_where(line => line == offer) else panic("counted")) + 1}")
+    }
+
+    taken = gained(sitting.state, follower.state)
+    expect taken == Taken { piece: pick.piece, need: pick.need }
+    expect offer == as_seen(taken, sitting.state.bolt.offcuts[meant.at])
+  }
 }
