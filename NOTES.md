@@ -11,6 +11,9 @@ None.
 5. I'm paid for a garment once, and only when I have all of its panels.
 6. Cloth that could still give someone a panel is never thrown away.
 7. A move that's refused costs me nothing, and the duel always comes to an end.
+8. No two lines of a list of choices read the same.
+9. The piece that I get is the one that my chosen line named.
+10. A hint that takes a panel tells me exactly which choice to make.
 
 ## Other rules
 - The rival is always the computer. There's no game for two people.
@@ -25,6 +28,11 @@ None.
   more panels, and those that it has aren't returned or used for another garment.
 - Offcuts are lettered afresh each turn, so a letter can change when another piece leaves the table.
 - A cut that leaves a choice isn't made until the player chooses, and another cut replaces it.
+- When a cut makes two parts of the same size, each choice names its half before the size: `left`,
+  `right`, `top` or `bottom`, as it lies in the picture. So does a hint that takes a panel by such a
+  cut, even if no list would follow. Other parts, an offcut that's picked up, and the reports "You
+  take" and "Ama takes" give only the size.
+- Choices for the part on the side that the player typed come first.
 - A mistyped or impossible command doesn't use up the turn, and a hint doesn't change Ama's play.
 - Quitting, or the end of the input, leaves the duel with no winner and exit code 0. Nothing is saved.
 - A bad option exits with 2, and input that can't be read with 1.

@@ -24,6 +24,9 @@ UTF-8 and 80 columns.
 | `hint` | see what Ama would do in your place |
 | `look`, `help`, `quit` | show the table, show the rules, or leave |
 
+If a cut halves an offcut, the choices and the hint say which half they mean, as it lies in the
+picture: `the top 3x3 as the back of the waistcoat`.
+
 Sizes are width by height, and the grain runs from left to right. In an order book:
 
 | | |

@@ -75,6 +75,28 @@ spec fn is_strip(strip: Piece, piece: Piece, cut: Cut) -> Bool {
   }
 }
 
+// Says which half of this piece the part is, or none if it isn't a half.
+pub fn Piece.which_half(self, part: Piece) -> Side? {
+  claim every side: Side { (result == side) == is_half(part, self, side) }
+
+  if part.y == @y and part.height == @height and 2 * part.width == @width {
+    if part.x == @x { return :left }
+    if part.x == @x + part.width { return :right }
+  }
+
+  if part.x == @x and part.width == @width and 2 * part.height == @height {
+    if part.y == @y { return :top }
+    if part.y == @y + part.height { return :bottom }
+  }
+
+  none
+}
+
+// A half is a strip that's as deep as what it leaves.
+spec fn is_half(part: Piece, piece: Piece, side: Side) -> Bool {
+  is_strip(part, piece, Cut { side, depth: piece.extent(side) - part.extent(side) })
+}
+
 // Lists each line that the piece can be cut along once, measured from the nearer side.
 pub fn Piece.cuts(self) -> List<Cut> {
   var cuts = List<Cut>()

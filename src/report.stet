@@ -1,5 +1,5 @@
 // The words that the player reads about a duel: the order books, the offcuts and each turn.
-import ./cloth { bolt_height, bolt_width }
+import ./cloth { Piece, bolt_height, bolt_width }
 import ./fitting { CutCount, Shape }
 import ./game { Game, Move, Pick }
 import ./orders { Need, Order, Tailor }
@@ -104,9 +104,16 @@ fn distance_text(cuts: CutCount) -> Text {
   if cuts == 0 { "fits now" } else { cuts.with_noun("cut", "cuts") }
 }
 
-pub fn pick_text(pick: Pick) -> Text {
+// Names a pick that's still to be made from this offcut. Two halves have the same size, so it
+// says which one is meant.
+pub fn offer_text(pick: Pick, offcut: Piece) -> Text {
+  half = if offcut.which_half(pick.piece) is some(side) { "{side.name} " } else { "" }
+  "the {half}{pick_text(pick)}"
+}
+
+fn pick_text(pick: Pick) -> Text {
   panel = pick.need.panel
-  "the {pick.piece.size_text()} as the {panel.title} of the {panel.garment.name}"
+  "{pick.piece.size_text()} as the {panel.title} of the {panel.garment.name}"
 }
 
 // Tells what a turn did. It names pieces by size, because their letters change from turn to turn.
@@ -120,7 +127,7 @@ pub fn turn(before: Game, move: Move, after: Game) -> List<Text> {
   }
 
   if move.pick is some(pick) {
-    lines.push("{if is_mine { "You take" } else { "Ama takes" }} {pick_text(pick)}.")
+    lines.push("{if is_mine { "You take" } else { "Ama takes" }} the {pick_text(pick)}.")
   }
 
   for order in before.deal.orders {

@@ -100,7 +100,8 @@ fn Session.choose(edit self, number: Int) -> List<Text> {
 fn Session.hint(self) -> Text {
   var rng = copy @rng
   move = rival.choose(@state, @skill, edit rng)
-  taking = if move.pick is some(pick) { ", to get {report.pick_text(pick)}" } else { "" }
+  offcut = @state.bolt.offcuts[move.at]
+  taking = if move.pick is some(pick) { ", to get {report.offer_text(pick, offcut)}" } else { "" }
   "Hint: {commands.spell(label(move.at), move.cut)}{taking}."
 }
 
@@ -133,7 +134,7 @@ fn Session.prompt(self) -> Text {
   var text = "Which will you take? Type its number, or make a different cut."
   for index, move in @choices {
     pick = move.pick else panic("a choice is always between picks")
-    text.add("\n  {index + 1}. {report.pick_text(pick)}")
+    text.add("\n  {index + 1}. {report.offer_text(pick, @state.bolt.offcuts[move.at])}")
   }
 
   text
