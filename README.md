@@ -49,6 +49,9 @@ for a cut that leaves you two such chances, and leaves her none.
   exactly one of them. So no cloth serves as two panels, or in two garments.
 - Every panel that's taken is for an order in that tailor's book, and matches its size, grain and
   motif.
+- A move takes the very piece that it names, and no other. Whether that piece is the left, right,
+  top or bottom half of its offcut, or no half, is worked out correctly. Putting that into a choice
+  or a hint, and finding the move for the number that's typed, are only tested.
 - A tailor's earnings are the fees of the garments whose panels they all hold, each counted once.
 - No scrap has a panel in it that's still wanted, and an order is only called lost if a panel that
   it wants is in none of the offcuts. That the list of wanted panels starts complete, and that a
@@ -61,3 +64,5 @@ A slow, separate referee follows whole duels, and checks which moves are allowed
 is one, and the scraps, open orders and fees after each. The count of cuts and Ama's search are
 compared with trying everything. The deal, the values, the commands, the choice of the winner and
 all that's printed are tested by examples and generated input, and a script plays the built program.
+In random duels, every line of every list of choices is tried, and every hint that takes a panel is
+followed, to check that the lines differ and that each gives the piece that it names.

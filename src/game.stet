@@ -125,6 +125,16 @@ pub fn Game.play(edit self, move: Move) {
     0 <= turns_left(@bolt.offcuts) < turns_left(old @bolt.offcuts)
   }
 
+  // The tailor gets the very piece that the move names, and no other.
+  claim if succeeds {
+    @bolt.panels
+      == if move.pick is some(pick) {
+        old @bolt.panels + [bolt.Taken { piece: pick.piece, need: pick.need }]
+      } else {
+        old @bolt.panels
+      }
+  }
+
   picks = @picks(move.at, move.cut)
   if move.pick is some(pick) {
     if not picks.has(pick) { fail Refusal.does_not_fit }
