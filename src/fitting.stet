@@ -59,9 +59,22 @@ pub type CutCount = Int where 0 <= it <= 4
 
 // Returns the fewest cuts that would free such a panel from the piece, or none if it holds none.
 pub fn cuts_needed(print: [Spot], piece: Piece, shape: Shape) -> CutCount? {
-  // A panel that's in the piece is never overlooked.
+  claim (result is not none) == holds(print, piece, shape)
+
+  // A panel that's found is really there, and is just that many cuts away.
+  claim if result is some(cuts) {
+    any inner: Piece {
+      is_within(inner, piece)
+        and matches(print, inner, shape)
+        and sides_to_cut(inner, piece) == cuts
+    }
+  }
+
+  // A panel that's in the piece is never overlooked, and none is fewer cuts away.
   claim every inner: Piece {
-    if is_within(inner, piece) and matches(print, inner, shape) { result is not none }
+    if is_within(inner, piece) and matches(print, inner, shape) {
+      result is some(cuts) and cuts <= sides_to_cut(inner, piece)
+    }
   }
 
   match shape.grain {
@@ -74,6 +87,11 @@ pub fn cuts_needed(print: [Spot], piece: Piece, shape: Shape) -> CutCount? {
   }
 }
 
+// Some rectangle within the piece would do for such a panel.
+pub spec fn holds(print: [Spot], piece: Piece, shape: Shape) -> Bool {
+  any inner: Piece { is_within(inner, piece) and matches(print, inner, shape) }
+}
+
 pub spec fn is_within(inner: Piece, outer: Piece) -> Bool {
   outer.x <= inner.x
     and inner.x + inner.width <= outer.x + outer.width
@@ -81,11 +99,28 @@ pub spec fn is_within(inner: Piece, outer: Piece) -> Bool {
     and inner.y + inner.height <= outer.y + outer.height
 }
 
+// Each side of the inner piece takes a cut, unless it lies on the outer one's edge.
+spec fn sides_to_cut(inner: Piece, outer: Piece) -> Int {
+  Int(inner.x != outer.x)
+    + Int(inner.y != outer.y)
+    + Int(inner.x + inner.width != outer.x + outer.width)
+    + Int(inner.y + inner.height != outer.y + outer.height)
+}
+
 // Like `cuts_needed`, for a panel that lies one given way.
 fn cuts_for(print: [Spot], piece: Piece, width: Span, height: Span, motif: Motif?) -> CutCount? {
-  claim if motif is none and width <= piece.width and height <= piece.height { result is not none }
-  claim every spot in print {
-    if motif == spot.motif and has_room(piece, spot, width, height) { result is not none }
+  claim if result is some(cuts) {
+    any inner: Piece {
+      is_within(inner, piece)
+        and lies_as(print, inner, width, height, motif)
+        and sides_to_cut(inner, piece) == cuts
+    }
+  }
+
+  claim every inner: Piece {
+    if is_within(inner, piece) and lies_as(print, inner, width, height, motif) {
+      result is some(cuts) and cuts <= sides_to_cut(inner, piece)
+    }
   }
 
   if width > piece.width or height > piece.height { return none }
@@ -103,14 +138,22 @@ fn cuts_for(print: [Spot], piece: Piece, width: Span, height: Span, motif: Motif
   fewest
 }
 
-// A rectangle of this size, centered on the spot, stays inside the piece.
-spec fn has_room(piece: Piece, spot: Spot, width: Int, height: Int) -> Bool {
-  piece.x <= spot.x - width / 2 <= piece.x + piece.width - width
-    and piece.y <= spot.y - height / 2 <= piece.y + piece.height - height
+// The piece has just this width and height, and any motif is on its middle square.
+spec fn lies_as(print: [Spot], piece: Piece, width: Int, height: Int, motif: Motif?) -> Bool {
+  piece.width == width
+    and piece.height == height
+    and (motif is none or any spot in print {
+      motif == spot.motif and spot.x - width / 2 == piece.x and spot.y - height / 2 == piece.y
+    })
 }
 
 // Counts the sides of a rectangle that aren't on the piece's edge. Returns none if it sticks out.
 fn cuts_around(piece: Piece, x: Int, y: Int, width: Span, height: Span) -> CutCount? {
+  claim (result is not none)
+    == (piece.x <= x <= piece.x + piece.width - width
+      and piece.y <= y <= piece.y + piece.height - height)
+  claim if result is some(cuts) { cuts == sides_to_cut(Piece { x, y, width, height }, piece) }
+
   margins = [
     x - piece.x,
     y - piece.y,

@@ -1,7 +1,7 @@
 // The rules of the duel: what a tailor may do in a turn, and what it earns.
 import ./bolt { Bolt }
 import ./cloth { Cut, Piece }
-import ./fitting { CutCount, Spot, is_within, matches }
+import ./fitting { CutCount, Spot, holds, matches }
 import ./orders { Deal, Garment, Need, Order, Panel, Tailor }
 
 // A piece, and the panel that it's taken as.
@@ -27,14 +27,9 @@ pub type Game {
   claim every need in @wanted { @deal.orders.has(need.order()) }
 
   // No scrap has a panel in it that an open order lacks.
-  claim every scrap in @bolt.scraps, need in @wanted { not holds(@deal.print, scrap, need.panel) }
-
-// Some rectangle within the piece would do for the panel.
-spec fn holds(print: [Spot], piece: Piece, panel: Panel) -> Bool {
-  any inner: Piece {
-    is_within(inner, piece) and matches(print, inner, panel.shape)
+  claim every scrap in @bolt.scraps, need in @wanted {
+    not holds(@deal.print, scrap, need.panel.shape)
   }
-}
 
 pub fn Game.new(take deal: Deal, first: Tailor) -> Game {
   wanted = deal.orders.flat_map(order => order.needs())
@@ -164,7 +159,7 @@ fn Game.close_lost_orders(edit self) {
   claim every need in old @wanted {
     @wanted.has(need) or any lacking in old @wanted {
       lacking.order() == need.order()
-        and every piece in @bolt.offcuts { not holds(@deal.print, piece, lacking.panel) }
+        and every piece in @bolt.offcuts { not holds(@deal.print, piece, lacking.panel.shape) }
     }
   }
 
