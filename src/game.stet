@@ -31,9 +31,27 @@ pub type Game {
     not holds(@deal.print, scrap, need.panel.shape)
   }
 
+  // An order that's lost doesn't stay open: each panel that's wanted can still be cut.
+  claim every need in @wanted { can_give(@deal.print, @bolt.offcuts, need.panel) }
+
+  // Useless cloth doesn't stay on the table: each offcut has a panel in it that's wanted.
+  claim every piece in @bolt.offcuts { is_useful(@deal.print, piece, @wanted) }
+
+spec fn can_give(print: [Spot], pieces: [Piece], panel: Panel) -> Bool {
+  any piece in pieces { holds(print, piece, panel.shape) }
+}
+
+spec fn is_useful(print: [Spot], piece: Piece, wanted: [Need]) -> Bool {
+  any need in wanted { holds(print, piece, need.panel.shape) }
+}
+
 pub fn Game.new(take deal: Deal, first: Tailor) -> Game {
-  wanted = deal.orders.flat_map(order => order.needs())
-  Game { deal: Frozen.of(deal), bolt: Bolt(), wanted, turn: first }
+  var bolt = Bolt(), wanted = deal.orders.flat_map(order => order.needs())
+
+  // A real deal loses nothing here, but the rules above have to hold for any.
+  close_lost_orders(edit wanted, deal.print, bolt.offcuts)
+  sweep_scraps(edit bolt, deal.print, wanted)
+  Game { deal: Frozen.of(deal), bolt, wanted, turn: first }
 }
 
 pub fn Game.has_panel(self, need: Need) -> Bool { @bolt.panels.any(taken => taken.need == need) }
@@ -139,15 +157,20 @@ pub fn Game.play(edit self, move: Move) {
     fail Refusal.does_not_fit
   }
 
-  if move.cut is some(cut) { @bolt.cut(move.at, cut) }
+  if move.cut is some(cut) {
+    @bolt.cut(move.at, cut)
+    prove turns_left(@bolt.offcuts) == turns_left(old @bolt.offcuts) - 1
+  }
+
   if move.pick is some(pick) {
     at = @bolt.offcuts.find(pick.piece) else panic("a pick is a part that's on the table")
     @bolt.take_panel(at, pick.need)
     @wanted.retain(need => need != pick.need)
   }
 
-  @close_lost_orders()
-  @sweep_scraps()
+  prove turns_left(@bolt.offcuts) < turns_left(old @bolt.offcuts)
+  close_lost_orders(edit @wanted, @deal.print, @bolt.offcuts)
+  sweep_scraps(edit @bolt, @deal.print, @wanted)
   @turn = @turn.other()
 }
 
@@ -155,25 +178,47 @@ pub fn Game.play(edit self, move: Move) {
 spec fn turns_left(offcuts: [Piece]) -> Int { offcuts.sum(piece => 2 * piece.area() - 1) }
 
 // An order is lost once a panel that it lacks can't be cut from anything on the table.
-fn Game.close_lost_orders(edit self) {
-  claim every need in old @wanted {
-    @wanted.has(need) or any lacking in old @wanted {
-      lacking.order() == need.order()
-        and every piece in @bolt.offcuts { not holds(@deal.print, piece, lacking.panel.shape) }
-    }
+fn close_lost_orders(edit wanted: List<Need>, print: [Spot], offcuts: [Piece]) {
+  claim every need: Need {
+    wanted.has(need)
+      == ((old wanted).has(need) and every lacking in old wanted {
+        if lacking.order() == need.order() { can_give(print, offcuts, lacking.panel) }
+      })
   }
 
-  out_of_reach =
-    @wanted.filter(need => @bolt.offcuts.all(piece => @cuts_needed(piece, need) is none))
-  @wanted.retain(need => out_of_reach.all(lacking => lacking.order() != need.order()))
+  out_of_reach = wanted.filter(need => not offcuts.any(piece => could_serve(print, piece, need)))
+  wanted.retain(need => out_of_reach.all(lacking => lacking.order() != need.order()))
 }
 
 // Useless pieces leave the table, so that nobody can stall by snipping at them.
-fn Game.sweep_scraps(edit self) {
-  claim turns_left(@bolt.offcuts) <= turns_left(old @bolt.offcuts)
-
-  for at in reverse 0..@bolt.offcuts.size {
-    piece = @bolt.offcuts[at]
-    if @wanted.all(need => @cuts_needed(piece, need) is none) { @bolt.scrap(at) }
+fn sweep_scraps(edit bolt: Bolt, print: [Spot], wanted: [Need]) {
+  claim bolt.panels == old bolt.panels
+  claim every piece: Piece {
+    was_on_table = (old bolt.offcuts).has(piece)
+    is_kept = is_useful(print, piece, wanted)
+    bolt.offcuts.has(piece) == (was_on_table and is_kept)
+      and bolt.scraps.has(piece) == ((old bolt.scraps).has(piece) or (was_on_table and not is_kept))
   }
+
+  claim turns_left(bolt.offcuts) <= turns_left(old bolt.offcuts)
+
+  for at in reverse 0..bolt.offcuts.size {
+    invariant bolt.offcuts
+      == (old bolt.offcuts)[..at]
+        + (old bolt.offcuts)[at..].filter(piece => is_useful(print, piece, wanted))
+    invariant every piece: Piece {
+      bolt.scraps.has(piece)
+        == ((old bolt.scraps).has(piece)
+          or ((old bolt.offcuts)[at..].has(piece) and not is_useful(print, piece, wanted)))
+    }
+
+    piece = bolt.offcuts[at]
+    if not wanted.any(need => could_serve(print, piece, need)) { bolt.scrap(at) }
+  }
+}
+
+fn could_serve(print: [Spot], piece: Piece, need: Need) -> Bool {
+  claim result == holds(print, piece, need.panel.shape)
+
+  fitting.cuts_needed(print, piece, need.panel.shape) is not none
 }

@@ -80,6 +80,13 @@ test "an order is lost when its panel is ruined, and the cloth for it becomes sc
   expect game.bolt.scraps.size == 2 and not game.is_over()
 }
 
+test "an order that the bolt could never fill is lost from the start" {
+  // This bolt has no star for the kaftan's collar, or for the bib.
+  game = duel([:kaftan], [:apron])
+  expect game.wanted == [Need { tailor: :rival, panel: :apron_front }]
+  expect duel([:kaftan], [:bib]).is_over() and duel([], []).is_over()
+}
+
 test "the duel ends when no order is open, and the higher fees win" {
   var game = duel([:cap], [:apron])
   snip(edit game, 0, :left, 4)
