@@ -1,7 +1,9 @@
 // The rules of the duel: what a tailor may do in a turn, and what it earns.
-import ./bolt { Bolt }
+part game_proofs
+
+import ./bolt { Bolt, Taken }
 import ./cloth { Cut, Piece }
-import ./fitting { CutCount, Spot, holds, matches }
+import ./fitting { CutCount, Spot, holds, is_within, matches }
 import ./orders { Deal, Garment, Need, Order, Panel, Tailor }
 
 // A piece, and the panel that it's taken as.
@@ -24,7 +26,11 @@ pub type Game {
       and matches(@deal.print, taken.piece, taken.need.panel.shape)
   }
 
-  claim every need in @wanted { @deal.orders.has(need.order()) }
+  // No panel of an order is taken twice.
+  claim @bolt.panels.all_distinct(taken => taken.need)
+
+  // The held, wanted and lost panels make up the two books, and no panel is two of those.
+  claim every need: Need { @wanted.has(need) == is_wanted(@deal, @bolt, need) }
 
   // No scrap has a panel in it that an open order lacks.
   claim every scrap in @bolt.scraps, need in @wanted {
@@ -36,6 +42,28 @@ pub type Game {
 
   // Useless cloth doesn't stay on the table: each offcut has a panel in it that's wanted.
   claim every piece in @bolt.offcuts { is_useful(@deal.print, piece, @wanted) }
+
+// A panel in the books is wanted unless it's held, or its order is lost.
+spec fn is_wanted(deal: Deal, bolt: Bolt, need: Need) -> Bool {
+  deal.orders.has(need.order())
+    and not is_held(bolt.panels, need)
+    and not is_lost(deal.print, bolt, need.order())
+}
+
+spec fn is_held(panels: [Taken], need: Need) -> Bool {
+  any taken in panels { taken.need == need }
+}
+
+// The order lacks a panel that's nowhere in the loose cloth. The scraps count too, so an order can
+// only be lost by a cut or a take, and never because its cloth was thrown away.
+spec fn is_lost(print: [Spot], bolt: Bolt, order: Order) -> Bool {
+  any panel: Panel {
+    panel.garment == order.garment
+      and not is_held(bolt.panels, Need { tailor: order.tailor, panel })
+      and not can_give(print, bolt.offcuts, panel)
+      and not can_give(print, bolt.scraps, panel)
+  }
+}
 
 spec fn can_give(print: [Spot], pieces: [Piece], panel: Panel) -> Bool {
   any piece in pieces { holds(print, piece, panel.shape) }
@@ -49,8 +77,8 @@ pub fn Game.new(take deal: Deal, first: Tailor) -> Game {
   var bolt = Bolt(), wanted = deal.orders.flat_map(order => order.needs())
 
   // A real deal loses nothing here, but the rules above have to hold for any.
-  close_lost_orders(edit wanted, deal.print, bolt.offcuts)
-  sweep_scraps(edit bolt, deal.print, wanted)
+  prove every need: Need { wanted.has(need) == deal.orders.has(need.order()) }
+  tidy_up(edit bolt, edit wanted, deal)
   Game { deal: Frozen.of(deal), bolt, wanted, turn: first }
 }
 
@@ -83,7 +111,7 @@ pub fn Game.earned(self, tailor: Tailor) -> Int {
 
 // A garment pays all of its fee if this tailor holds every one of its panels, and otherwise
 // nothing.
-spec fn fee_due(panels: [bolt.Taken], tailor: Tailor, garment: Garment) -> Int {
+spec fn fee_due(panels: [Taken], tailor: Tailor, garment: Garment) -> Int {
   lacks_one = any panel in Panel.all {
     panel.garment == garment
       and every taken in panels { taken.need.tailor != tailor or taken.need.panel != panel }
@@ -142,7 +170,7 @@ pub fn Game.play(edit self, move: Move) {
   claim if succeeds {
     @bolt.panels
       == if move.pick is some(pick) {
-        old @bolt.panels + [bolt.Taken { piece: pick.piece, need: pick.need }]
+        old @bolt.panels + [Taken { piece: pick.piece, need: pick.need }]
       } else {
         old @bolt.panels
       }
@@ -164,18 +192,56 @@ pub fn Game.play(edit self, move: Move) {
 
   if move.pick is some(pick) {
     at = @bolt.offcuts.find(pick.piece) else panic("a pick is a part that's on the table")
+    prove (old @wanted).has(pick.need)
+    prove not is_held(@bolt.panels, pick.need)
+    proof distinct_push(
+      @bolt.panels,
+      Taken { piece: pick.piece, need: pick.need },
+      taken => taken.need,
+    )
     @bolt.take_panel(at, pick.need)
     @wanted.retain(need => need != pick.need)
   }
 
   prove turns_left(@bolt.offcuts) < turns_left(old @bolt.offcuts)
-  close_lost_orders(edit @wanted, @deal.print, @bolt.offcuts)
-  sweep_scraps(edit @bolt, @deal.print, @wanted)
+  proof books_stay_whole(@deal, old @bolt, old @wanted, @bolt, @wanted)
+  tidy_up(edit @bolt, edit @wanted, @deal)
   @turn = @turn.other()
 }
 
 // The most turns that these pieces could last: cut into single squares, and each of those taken.
 spec fn turns_left(offcuts: [Piece]) -> Int { offcuts.sum(piece => 2 * piece.area() - 1) }
+
+// Closes the orders that can't be finished any more, and then clears away what's of no use.
+fn tidy_up(edit bolt: Bolt, edit wanted: List<Need>, deal: Deal) {
+  proved require lists_whole_orders(deal, bolt, wanted)
+  proved require every need in wanted { not can_give(deal.print, bolt.scraps, need.panel) }
+
+  claim bolt.panels == old bolt.panels
+  claim turns_left(bolt.offcuts) <= turns_left(old bolt.offcuts)
+  claim every need: Need { wanted.has(need) == is_wanted(deal, bolt, need) }
+
+  claim every need in wanted {
+    can_give(deal.print, bolt.offcuts, need.panel)
+      and not can_give(deal.print, bolt.scraps, need.panel)
+  }
+
+  claim every piece in bolt.offcuts { is_useful(deal.print, piece, wanted) }
+
+  close_lost_orders(edit wanted, deal.print, bolt.offcuts)
+  prove every need in wanted { not is_lost(deal.print, bolt, need.order()) }
+  prove every need in old wanted { wanted.has(need) or is_lost(deal.print, bolt, need.order()) }
+  sweep_scraps(edit bolt, deal.print, wanted)
+  prove every panel: Panel {
+    (can_give(deal.print, bolt.offcuts, panel) or can_give(deal.print, bolt.scraps, panel))
+      == (can_give(deal.print, old bolt.offcuts, panel)
+        or can_give(deal.print, old bolt.scraps, panel))
+  }
+
+  prove every order: Order {
+    is_lost(deal.print, bolt, order) == is_lost(deal.print, old bolt, order)
+  }
+}
 
 // An order is lost once a panel that it lacks can't be cut from anything on the table.
 fn close_lost_orders(edit wanted: List<Need>, print: [Spot], offcuts: [Piece]) {

@@ -59,6 +59,10 @@ pub data Need { tailor: Tailor, panel: Panel }
 pub fn Need.order(self) -> Order { Order { tailor: @tailor, garment: @panel.garment } }
 
 pub fn Order.needs(self) -> List<Need> {
+  claim every need: Need {
+    result.has(need) == (need.tailor == @tailor and need.panel.garment == @garment)
+  }
+
   @garment.panels().map(panel => Need { tailor: @tailor, panel })
 }
 
