@@ -25,11 +25,20 @@ pub spec fn area_of(pieces: [Piece]) -> Int { pieces.sum(piece => piece.area()) 
 
 spec fn layers(pieces: [Piece], x: Int, y: Int) -> Int { pieces.count(piece => piece.covers(x, y)) }
 
+// Every piece that the bolt has been cut into, wherever it is now.
+pub spec fn pieces_of(bolt: Bolt) -> [Piece] {
+  bolt.offcuts + bolt.panels.map(taken => taken.piece) + bolt.scraps
+}
+
 pub fn Bolt.new() -> Bolt { Bolt {} }
 
 // Cuts a strip off an offcut. The rest stays at `at`, and the strip becomes the last offcut.
 pub fn Bolt.cut(edit self, at: Size, cut: Cut) {
   require at < @offcuts.size and 0 < cut.depth < @offcuts[at].extent(cut.side)
+
+  spec offcut = (old @offcuts)[at]
+  claim offcut.split(cut) is some((strip, rest))
+    and is_permutation(pieces_of(self) + [offcut], pieces_of(old self) + [strip, rest])
 
   (strip, rest) = @offcuts[at].split(cut) else panic("the cut was checked")
   @offcuts[at] = rest
@@ -39,11 +48,15 @@ pub fn Bolt.cut(edit self, at: Size, cut: Cut) {
 pub fn Bolt.take_panel(edit self, at: Size, need: Need) {
   require at < @offcuts.size
 
+  claim is_permutation(pieces_of(self), pieces_of(old self))
+
   @panels.push(Taken { piece: @offcuts.remove(at), need })
 }
 
 pub fn Bolt.scrap(edit self, at: Size) {
   require at < @offcuts.size
+
+  claim is_permutation(pieces_of(self), pieces_of(old self))
 
   @scraps.push(@offcuts.remove(at))
 }

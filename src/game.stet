@@ -1,7 +1,7 @@
 // The rules of the duel: what a tailor may do in a turn, and what it earns.
 part game_proofs
 
-import ./bolt { Bolt, Taken }
+import ./bolt { Bolt, Taken, pieces_of }
 import ./cloth { Cut, Piece }
 import ./fitting { CutCount, Spot, holds, is_within, matches }
 import ./orders { Deal, Garment, Need, Order, Panel, Tailor }
@@ -120,9 +120,41 @@ spec fn fee_due(panels: [Taken], tailor: Tailor, garment: Garment) -> Int {
   if lacks_one { 0 } else { garment.fee }
 }
 
+// The rule for a turn. It makes a cut or picks up an offcut, and has to take a panel if it can.
+pub spec fn Game.allows(self, move: Move) -> Bool {
+  parts = parts_of(@bolt.offcuts, move.at, move.cut)
+  if move.pick is some(pick) {
+    return parts.has(pick.piece) and @may_take(pick.piece, pick.need)
+  }
+
+  parts.size == 2 and every part in parts, need in @wanted { not @may_take(part, need) }
+}
+
+// The tailor on turn wants this panel, and the piece would do for it.
+spec fn Game.may_take(self, piece: Piece, need: Need) -> Bool {
+  need.tailor == @turn and @wanted.has(need) and matches(@deal.print, piece, need.panel.shape)
+}
+
+// The two parts of a cut, or with no cut, the offcut as it lies. There are none if there's no such
+// offcut, or the cut misses it.
+spec fn parts_of(offcuts: [Piece], at: Int, cut: Cut?) -> [Piece] {
+  offcut = offcuts.get(at) else return []
+  line = cut else return [offcut]
+  (strip, rest) = offcut.split(line) else return []
+  [strip, rest]
+}
+
 // Lists what the tailor on turn could take after this cut, or with no cut, as the offcut lies.
 // Where a piece would do for twin panels, such as two sleeves, both are listed.
 fn Game.picks(self, at: Int, cut: Cut?) -> List<Pick> {
+  spec parts = parts_of(@bolt.offcuts, at, cut)
+  claim fails == parts.is_empty()
+  claim if succeeds {
+    every pick: Pick {
+      result.has(pick) == (parts.has(pick.piece) and @may_take(pick.piece, pick.need))
+    }
+  }
+
   piece = @bolt.offcuts.get(at) else fail Refusal.no_such_piece
   line = cut else return @picks_of(piece)
   (strip, rest) = piece.split(line) else fail Refusal.cut_misses
@@ -130,6 +162,10 @@ fn Game.picks(self, at: Int, cut: Cut?) -> List<Pick> {
 }
 
 fn Game.picks_of(self, piece: Piece) -> List<Pick> {
+  claim every pick: Pick {
+    result.has(pick) == (pick.piece == piece and @may_take(piece, pick.need))
+  }
+
   @wanted
     .filter(need => need.tailor == @turn and fitting.fits(@deal.print, piece, need.panel.shape))
     .map(need => Pick { piece, need })
@@ -160,8 +196,12 @@ pub fn Game.moves(self) -> List<Move> {
 }
 
 pub fn Game.play(edit self, move: Move) {
+  // Every legal move is played, and any other is refused and changes nothing.
+  claim succeeds == (old self).allows(move)
+  claim never panics
   claim if fails { identical(self, old self) }
-  claim if succeeds { @turn != old @turn }
+
+  claim if succeeds { @turn != old @turn and @deal == old @deal }
   claim if succeeds {
     0 <= turns_left(@bolt.offcuts) < turns_left(old @bolt.offcuts)
   }
@@ -174,6 +214,18 @@ pub fn Game.play(edit self, move: Move) {
       } else {
         old @bolt.panels
       }
+  }
+
+  // It goes to the tailor on turn.
+  claim if succeeds and move.pick is some(pick) { pick.need.tailor == old @turn }
+
+  // The offcut that's named gives way to the parts of the cut that's named. Every other piece stays
+  // whole, and nothing comes back from the scraps.
+  claim if succeeds {
+    is_permutation(
+      pieces_of(@bolt) + [(old @bolt.offcuts)[move.at]],
+      pieces_of(old @bolt) + parts_of(old @bolt.offcuts, move.at, move.cut),
+    ) and (old @bolt.scraps).is_prefix_of(@bolt.scraps)
   }
 
   picks = @picks(move.at, move.cut)
@@ -190,6 +242,11 @@ pub fn Game.play(edit self, move: Move) {
     prove turns_left(@bolt.offcuts) == turns_left(old @bolt.offcuts) - 1
   }
 
+  spec after_cut = pieces_of(@bolt)
+  prove is_permutation(
+    after_cut + [(old @bolt.offcuts)[move.at]],
+    pieces_of(old @bolt) + parts_of(old @bolt.offcuts, move.at, move.cut),
+  )
   if move.pick is some(pick) {
     at = @bolt.offcuts.find(pick.piece) else panic("a pick is a part that's on the table")
     prove (old @wanted).has(pick.need)
@@ -205,7 +262,15 @@ pub fn Game.play(edit self, move: Move) {
 
   prove turns_left(@bolt.offcuts) < turns_left(old @bolt.offcuts)
   proof books_stay_whole(@deal, old @bolt, old @wanted, @bolt, @wanted)
+  prove is_permutation(pieces_of(@bolt), after_cut)
   tidy_up(edit @bolt, edit @wanted, @deal)
+  prove is_permutation(pieces_of(@bolt), after_cut)
+  proof counts_carry_over(
+    pieces_of(@bolt),
+    after_cut,
+    [(old @bolt.offcuts)[move.at]],
+    pieces_of(old @bolt) + parts_of(old @bolt.offcuts, move.at, move.cut),
+  )
   @turn = @turn.other()
 }
 
@@ -217,7 +282,8 @@ fn tidy_up(edit bolt: Bolt, edit wanted: List<Need>, deal: Deal) {
   proved require lists_whole_orders(deal, bolt, wanted)
   proved require every need in wanted { not can_give(deal.print, bolt.scraps, need.panel) }
 
-  claim bolt.panels == old bolt.panels
+  claim bolt.panels == old bolt.panels and (old bolt.scraps).is_prefix_of(bolt.scraps)
+  claim is_permutation(pieces_of(bolt), pieces_of(old bolt))
   claim turns_left(bolt.offcuts) <= turns_left(old bolt.offcuts)
   claim every need: Need { wanted.has(need) == is_wanted(deal, bolt, need) }
 
@@ -258,7 +324,8 @@ fn close_lost_orders(edit wanted: List<Need>, print: [Spot], offcuts: [Piece]) {
 
 // Useless pieces leave the table, so that nobody can stall by snipping at them.
 fn sweep_scraps(edit bolt: Bolt, print: [Spot], wanted: [Need]) {
-  claim bolt.panels == old bolt.panels
+  claim bolt.panels == old bolt.panels and (old bolt.scraps).is_prefix_of(bolt.scraps)
+  claim is_permutation(pieces_of(bolt), pieces_of(old bolt))
   claim every piece: Piece {
     was_on_table = (old bolt.offcuts).has(piece)
     is_kept = is_useful(print, piece, wanted)

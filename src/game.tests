@@ -48,7 +48,7 @@ test "a piece that suits two garments serves just the one that's chosen" {
 }
 
 test "a move that breaks the rules is refused" {
-  var game = duel([:headwrap], [:kaftan])
+  var game = duel([:headwrap], [:trousers])
   snip(edit game, 0, :left, 5)
   snip(edit game, 0, :right, 1)
   strip = Piece { x: 0, y: 0, width: 5, height: 2 }
@@ -59,10 +59,11 @@ test "a move that breaks the rules is refused" {
   expect game.play(Move { at: 1, cut: top_two, pick: none }) fails :must_take
   expect game.play(Move { at: 1, cut: none, pick: none }) fails :does_not_fit
 
-  // These are the rival's panel, one that nobody ordered, and cloth from somewhere else.
+  // These are a panel that the rival still wants, one that nobody ordered, and cloth from somewhere
+  // else.
   pick = each(
-    Pick { piece: strip, need: Need { tailor: :rival, panel: :kaftan_body } },
-    Pick { piece: strip, need: Need { tailor: :player, panel: :trousers_left } },
+    Pick { piece: strip, need: Need { tailor: :rival, panel: :trousers_left } },
+    Pick { piece: strip, need: Need { tailor: :player, panel: :kaftan_body } },
     Pick { piece: Piece { ..strip, y: 4 }, need: mine },
   )
 

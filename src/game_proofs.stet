@@ -55,3 +55,9 @@ proof fn stays_lost(print: [Spot], before: Bolt, after: Bolt, order: Order) {
     if can_give(print, after.offcuts, panel) { can_give(print, before.offcuts, panel) }
   }
 }
+
+proof fn counts_carry_over(after: [Piece], before: [Piece], extra: [Piece], all: [Piece]) {
+  require is_permutation(after, before), is_permutation(before + extra, all)
+
+  claim is_permutation(after + extra, all)
+}
