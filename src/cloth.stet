@@ -99,6 +99,9 @@ spec fn is_half(part: Piece, piece: Piece, side: Side) -> Bool {
 
 // Lists each line that the piece can be cut along once, measured from the nearer side.
 pub fn Piece.cuts(self) -> List<Cut> {
+  claim every cut in result { 0 < cut.depth < @extent(cut.side) }
+  claim result.is_empty() == (@width == 1 and @height == 1)
+
   var cuts = List<Cut>()
   for (near, far) in [(Side.left, Side.right), (Side.top, Side.bottom)] {
     extent = @extent(near)

@@ -174,6 +174,39 @@ fn Game.picks_of(self, piece: Piece) -> List<Pick> {
 // Lists the turns that begin with this cut, or with no cut. There's more than one if the tailor has
 // a choice of what to take.
 pub fn Game.moves_for(self, at: Int, cut: Cut?) -> List<Move> {
+  // It's refused only if no legal turn begins this way, and it gives the true reason.
+  claim if fails {
+    every pick: Pick? { not @allows(Move { at, cut, pick }) }
+  }
+
+  claim if not (0 <= at < @bolt.offcuts.size) {
+    fails :no_such_piece
+  } else if cut is none {
+    succeeds or fails :does_not_fit
+  } else if parts_of(@bolt.offcuts, at, cut).is_empty() {
+    fails :cut_misses
+  } else {
+    succeeds
+  }
+
+  claim never panics
+
+  claim if succeeds {
+    not result.is_empty() and every move in result {
+      move.at == at
+        and move.cut == cut
+        and @allows(move)
+        and (result.size == 1 or move.pick is not none)
+    }
+  }
+
+  // Nothing that could be taken is left out, unless its twin is listed.
+  claim every pick: Pick {
+    if succeeds and @allows(Move { at, cut, pick }) {
+      any move in result { move.pick is some(listed) and is_same_choice(listed, pick) }
+    }
+  }
+
   var picks = @picks(at, cut)
   if picks.is_empty() {
     if cut is none { fail Refusal.does_not_fit }
@@ -185,7 +218,21 @@ pub fn Game.moves_for(self, at: Int, cut: Cut?) -> List<Move> {
   picks.map(pick => Move { at, cut, pick })
 }
 
+spec fn is_same_choice(a: Pick, b: Pick) -> Bool {
+  a.piece == b.piece
+    and a.need.order() == b.need.order()
+    and a.need.panel.shape == b.need.panel.shape
+}
+
 pub fn Game.moves(self) -> List<Move> {
+  // An unfinished duel always has a move.
+  claim succeeds and result.is_empty() == @is_over()
+  claim if succeeds {
+    every move in result { @allows(move) }
+  }
+
+  claim never panics
+
   var moves = List<Move>()
   for at, piece in @bolt.offcuts {
     moves += @moves_for(at, none) catch :does_not_fit { [] }
