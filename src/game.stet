@@ -96,6 +96,9 @@ pub fn Game.is_over(self) -> Bool { @bolt.offcuts.is_empty() }
 
 // Returns the tailor who has earned more, or none if they're level.
 pub fn Game.leader(self) -> Tailor? {
+  claim (result == :player) == (@earned(:player) > @earned(:rival))
+  claim (result == :rival) == (@earned(:rival) > @earned(:player))
+
   Tailor.all.first_where(tailor => @earned(tailor) > @earned(tailor.other()))
 }
 

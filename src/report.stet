@@ -151,6 +151,13 @@ pub fn turn(before: Game, move: Move, after: Game) -> List<Text> {
 }
 
 pub fn verdict(state: Game) -> List<Text> {
+  // Whoever has earned more is named as the winner.
+  spec my_fees = state.earned(:player)
+  spec her_fees = state.earned(:rival)
+  claim if my_fees > her_fees { result.last() == "You win, {my_fees} to {her_fees}." }
+  claim if my_fees < her_fees { result.last() == "Ama wins, {her_fees} to {my_fees}." }
+  claim if my_fees == her_fees { result.last() == "It's a draw, at {my_fees} each." }
+
   mine = state.earned(:player)
   hers = state.earned(:rival)
   panels = state.bolt.panels.sum(taken => taken.piece.area())
