@@ -28,6 +28,7 @@ None.
   more panels, and those that it has aren't returned or used for another garment.
 - Offcuts are lettered afresh each turn, so a letter can change when another piece leaves the table.
 - A cut that leaves a choice isn't made until the player chooses, and another cut replaces it.
+  After a question or a line that's refused, the same list is still waiting.
 - When a cut makes two parts of the same size, each choice names its half before the size: `left`,
   `right`, `top` or `bottom`, as it lies in the picture. So does a hint that takes a panel by such a
   cut, even if no list would follow. Other parts, an offcut that's picked up, and the reports "You

@@ -16,11 +16,15 @@ const unbounded = 1_000_000_000
 pub fn choose(state: Game, skill: Skill, edit rng: random.Rng) -> Move {
   require not state.is_over()
 
+  claim succeeds and state.allows(result)
+
   var moves = state.moves()
   rng.shuffle(edit moves)
 
   var best: Move? = none, best_lead = -unbounded
   for (move, next) in likeliest_first(state, moves) {
+    invariant if best is some(chosen) { state.allows(chosen) }
+
     lead = -lead_after(next, skill.turns_ahead - 1, -unbounded, -best_lead)
     if lead > best_lead {
       best = move
@@ -34,6 +38,8 @@ pub fn choose(state: Game, skill: Skill, edit rng: random.Rng) -> Move {
 // Returns how far the tailor on turn will be ahead after this many turns, if both play well.
 // This is an alpha-beta search: an answer at or beyond `floor` or `ceiling` is only a bound.
 fn lead_after(state: Game, turns: Int, floor: Int, ceiling: Int) -> Int {
+  claim never fails
+
   if turns == 0 or state.is_over() { return lead(state) }
 
   var best = floor
@@ -59,6 +65,8 @@ fn lead(state: Game) -> Int {
 
 // Pairs each move with what it leads to. Trying the good ones first lets the search skip more.
 fn likeliest_first(state: Game, moves: [Move]) -> List<(Move, Game)> {
+  claim every pair in result { moves.has(pair.0) }
+
   var scored = moves.map(move => {
     next = after(copy state, move)
     (lead(next), move, next)

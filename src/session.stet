@@ -1,8 +1,9 @@
 // One sitting at the table: answers each of the player's lines, and plays Ama's turns.
 import random
+import ./bolt { Taken }
 import ./cloth { Cut }
-import ./commands
-import ./game { Game, Move }
+import ./commands { Command }
+import ./game { Game, Move, Pick }
 import ./orders { Tailor }
 import ./picture { label }
 import ./report
@@ -28,13 +29,19 @@ pub type Session {
   choices: List<Move> = [],  // The ways to finish a cut that's waiting for the player to choose.
   has_quit: Bool = false,
 }
+  // Whenever a line is read, it's my turn.
+  claim @state.turn is :player or @state.is_over()
+
+  // A list that's waiting is never stale: each of its choices is a legal take from this table.
+  claim every move in @choices { @state.allows(move) and move.pick is not none }
 
 // Deals a duel, and returns it with what to print first.
 pub fn start(seed: Int, skill: Skill, first: Tailor) -> (Session, List<Text>) {
-  var session = Session { state: Game(orders.deal(seed), first), skill, rng: random.new(seed) }
+  var state = Game(orders.deal(seed), first), rng = random.new(seed)
+  told = if first is :rival { play_rival(edit state, skill, edit rng) } else { [] }
+  session = Session { state, skill, rng }
   var lines: List<Text> = ["TAILORS SHARING A BOLT: deal {seed}, against Ama the {skill.name}", ""]
   lines += [rules, "", commands.summary]
-  told = if first is :rival { session.play_rival() } else { [] }
   lines += session.show(told)
   (session, lines)
 }
@@ -44,6 +51,36 @@ pub fn Session.is_finished(self) -> Bool { @has_quit or @state.is_over() }
 // Returns the lines to print in answer.
 pub fn Session.respond(edit self, line: Str) -> List<Text> {
   require not @is_finished()
+
+  // A line that doesn't ask for a legal move costs me nothing: the table, the turn, a list that's
+  // waiting and Ama's generator all stay as they were.
+  spec asked = commands.parse(line)
+  claim if every move: Move { not (old self).is_asked_for(asked, move) } {
+    identical(self, Session { ..old self, has_quit: @has_quit })
+  }
+
+  claim @has_quit == (asked is some(:quit))
+
+  // A line that does ask for one is played, or else its choices are listed and the table waits.
+  claim every move: Move {
+    if (old self).is_asked_for(asked, move) {
+      Session.play_round called
+        or (identical(self, Session { ..old self, choices: @choices })
+          and asked is not some(:choose(_))
+          and @choices == @state.moves_for(move.at, move.cut)
+          and @choices.size > 1)
+    }
+  }
+
+  claim Session.play_round.calls.size <= 1
+  claim before Session.play_round(sitting, move) {
+    identical(sitting, old self) and (old self).is_asked_for(asked, move)
+  }
+
+  // Typing a choice's number gets me its very piece, as its panel.
+  claim if asked is some(:choose(number)) and (old @choices).get(number - 1)?.pick is some(pick) {
+    has_gained(old @state, @state, pick)
+  }
 
   command =
     commands.parse(line) else return ["That isn't a command. Try \"cut A left 3\", or \"help\"."]
@@ -64,7 +101,29 @@ pub fn Session.respond(edit self, line: Str) -> List<Text> {
   }
 }
 
+// This is a legal move, and one that the command could mean.
+spec fn Session.is_asked_for(self, command: Command?, move: Move) -> Bool {
+  @state.allows(move) and match command {
+    some(:cut(name, cut)) => @find(name) == move.at and move.cut == cut
+    some(:pick_up(name)) => @find(name) == move.at and move.cut is none
+    some(:choose(number)) => @choices.get(number - 1) == move
+    else => false
+  }
+}
+
+// The pick is the first panel that was taken between the two positions.
+spec fn has_gained(before: Game, after: Game, pick: Pick) -> Bool {
+  (before.bolt.panels + [Taken { piece: pick.piece, need: pick.need }]).is_prefix_of(
+    after.bolt.panels
+  )
+}
+
 fn Session.find(self, name: Str) -> Size? {
+  claim if result is some(at) { at < @state.bolt.offcuts.size and label(at) == name }
+  claim if result is none {
+    every at in 0..@state.bolt.offcuts.size { label(at) != name }
+  }
+
   for at in 0..@state.bolt.offcuts.size {
     if label(at) == name { return at }
   }
@@ -106,18 +165,39 @@ fn Session.hint(self) -> Text {
 }
 
 fn Session.play_round(edit self, move: Move) -> List<Text> {
+  proved require @state.allows(move)
+
+  // This move and no other is played as my turn, and then no list is waiting.
+  claim any play(_, played) returned _ { played == move }
+  claim before play(state, played) {
+    if state.turn is :player { identical(state, old @state) and played == move }
+  }
+
+  claim if move.pick is some(pick) { has_gained(old @state, @state, pick) }
+  claim @choices.is_empty()
+
   @choices.clear()
-  var told = @play(move)
-  if not @state.is_over() { told += @play_rival() }
+  var told = play(edit @state, move)
+  if not @state.is_over() { told += play_rival(edit @state, @skill, edit @rng) }
   @show(told)
 }
 
-fn Session.play_rival(edit self) -> List<Text> { @play(rival.choose(@state, @skill, edit @rng)) }
+fn play_rival(edit state: Game, skill: Skill, edit rng: random.Rng) -> List<Text> {
+  claim succeeds and state.turn != old state.turn
 
-fn Session.play(edit self, move: Move) -> List<Text> {
-  before = copy @state
-  @state.play(move) catch _ { panic("the game refused a move that it had listed") }
-  report.turn(before, move, @state)
+  move = rival.choose(state, skill, edit rng)
+  play(edit state, move)
+}
+
+fn play(edit state: Game, move: Move) -> List<Text> {
+  proved require state.allows(move)
+
+  claim Game.play.calls.size == 1 and any Game.play(_, played) returned _ { played == move }
+  claim state.turn != old state.turn
+
+  before = copy state
+  state.play(move) catch _ { panic("the game refused a move that it had listed") }
+  report.turn(before, move, state)
 }
 
 // The news comes after the picture, so that it's still in view on a short screen.

@@ -10,6 +10,15 @@ fn with_a_strip() -> Session {
   Session { state, skill: :apprentice, rng: random.new(0) }
 }
 
+// Generators can't be compared, so this compares the next number that each would give.
+fn is_same(a: Session, b: Session) -> Bool {
+  var a_rng = copy a.rng, b_rng = copy b.rng
+  a.state == b.state
+    and a.choices == b.choices
+    and a.has_quit == b.has_quit
+    and a_rng.float() == b_rng.float()
+}
+
 table Mistake | line: Str      | answer: Str {
   nonsense    | "sew it"       | "That isn't a command. Try \"cut A left 3\", or \"help\"."
   no_offcut   | "cut Q left 1" | "There's no offcut Q on the table."
@@ -24,7 +33,20 @@ test "a mistake is explained, and doesn't cost the turn" {
   mistake = each(Mistake.all)
   var sitting = with_a_strip()
   expect sitting.respond(mistake.line).join("\n") == mistake.answer
-  expect sitting.state == with_a_strip().state
+  expect is_same(sitting, with_a_strip())
+}
+
+test "a list of choices is still waiting after a mistake or a question" {
+  var sitting = with_a_strip()
+  list = sitting.respond("b top 2")
+  waiting = copy sitting
+
+  _ = sitting.respond(
+    each("sew it", "cut Q left 1", "b l 5", "take b", "0", "3", "-9223372036854775808")
+  )
+  _ = sitting.respond(each("value Q", "value b", "hint", "look", "help"))
+  expect is_same(sitting, waiting) and sitting.respond("") == list
+  expect sitting.respond("2").has("You take the 5x2 as the left leg of the trousers.")
 }
 
 test "a piece that suits two garments waits for my choice" {
