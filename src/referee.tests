@@ -3,6 +3,7 @@
 import random
 import ./cloth { Cut }
 import ./game { Game }
+import ./helpers { random_move }
 import ./orders { Deal, Need, Order, Panel, Tailor }
 
 // The edges of a rectangle. `right` and `bottom` are just past it.
@@ -143,10 +144,7 @@ test "a whole duel goes as the referee says" (seed: Int, first: Tailor) {
     expect moves.size == outcomes.size
     expect Set.of(moves.map(move => outcome_of(state, move))) == outcomes
 
-    // Random cuts alone would seldom finish a garment.
-    takes = moves.filter(move => move.pick is not none)
-    move = rng.choice(if takes.is_empty() or rng.below(4) == 0 { moves } else { takes })
-      else panic("a tailor has no move")
+    move = random_move(state, edit rng)
     referee.apply(outcome_of(state, move))
     state.play(move)
 
