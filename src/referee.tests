@@ -5,6 +5,8 @@ import ./cloth { Cut }
 import ./game { Game }
 import ./helpers { random_move }
 import ./orders { Deal, Need, Order, Panel, Tailor }
+import ./picture { label }
+import ./report
 
 // The edges of a rectangle. `right` and `bottom` are just past it.
 data Rect { left: Int, top: Int, right: Int, bottom: Int }
@@ -12,7 +14,13 @@ data Rect { left: Int, top: Int, right: Int, bottom: Int }
 // What a turn comes to: the piece that it works on, the parts that it leaves, and what it takes.
 data Outcome { from: Rect, parts: List<Rect>, taken: (Rect, Need)? }
 
-type Referee { deal: Deal, turn: Tailor, table: List<Rect>, held: List<Need> = [] }
+type Referee {
+  deal: Deal,
+  turn: Tailor,
+  table: List<Rect> = [Rect { left: 0, top: 0, right: 18, bottom: 9 }],
+  held: List<Need> = [],
+  swept: List<Rect> = [],  // What went to the scraps in the last turn.
+}
 
 fn rect(piece: cloth.Piece) -> Rect {
   Rect { left: piece.x, top: piece.y, right: piece.x + piece.width, bottom: piece.y + piece.height }
@@ -66,20 +74,25 @@ fn Referee.fees(self, tailor: Tailor) -> Int {
     .sum(order => order.garment.fee)
 }
 
+// The rectangle as it lies, and the two parts of each cut across it.
+fn divisions(from: Rect) -> List<List<Rect>> {
+  var ways: List<List<Rect>> = [[from]]
+  for x in from.left + 1..from.right {
+    ways.push([Rect { ..from, right: x }, Rect { ..from, left: x }])
+  }
+
+  for y in from.top + 1..from.bottom {
+    ways.push([Rect { ..from, bottom: y }, Rect { ..from, top: y }])
+  }
+
+  ways
+}
+
 fn Referee.outcomes(self) -> Set<Outcome> {
   mine = @wanted().filter(need => need.tailor == @turn)
   var outcomes = Set<Outcome>()
   for from in @table {
-    var divisions: List<List<Rect>> = [[from]]
-    for x in from.left + 1..from.right {
-      divisions.push([Rect { ..from, right: x }, Rect { ..from, left: x }])
-    }
-
-    for y in from.top + 1..from.bottom {
-      divisions.push([Rect { ..from, bottom: y }, Rect { ..from, top: y }])
-    }
-
-    for parts in divisions {
+    for parts in divisions(from) {
       var can_take = false
       for part in parts {
         for need in mine {
@@ -108,7 +121,8 @@ fn Referee.apply(edit self, outcome: Outcome) {
   }
 
   wanted = @wanted()
-  @table = @table.filter(r => wanted.any(need => @could_give(r, need.panel)))
+  @swept = @table.filter(r => not wanted.any(need => @could_give(r, need.panel)))
+  @table = @table.filter(r => not @swept.has(r))
   @turn = if @turn == :player { :rival } else { :player }
 }
 
@@ -131,11 +145,7 @@ fn outcome_of(state: Game, move: game.Move) -> Outcome {
 test "a whole duel goes as the referee says" (seed: Int, first: Tailor) {
   deal = orders.deal(seed)
   var state = Game(deal, first), rng = random.new(seed)
-  var referee = Referee {
-    deal,
-    turn: first,
-    table: [Rect { left: 0, top: 0, right: 18, bottom: 9 }],
-  }
+  var referee = Referee { deal, turn: first }
 
   while not referee.table.is_empty() {
     expect not state.is_over()
@@ -154,4 +164,135 @@ test "a whole duel goes as the referee says" (seed: Int, first: Tailor) {
   }
 
   expect state.is_over()
+}
+
+fn Rect.size(self) -> Text { "{@right - @left}x{@bottom - @top}" }
+
+type Standing = open | sewn | lost
+
+fn Referee.standing(self, order: Order) -> Standing {
+  lacking = @lacks(order)
+  if lacking.is_empty() { return :sewn }
+  if lacking.all(need => @table.any(r => @could_give(r, need.panel))) { :open } else { :lost }
+}
+
+// What the report of a turn should say, apart from its line about the scraps.
+fn news(before: Referee, cut: Cut?, outcome: Outcome, after: Referee) -> List<Text> {
+  (who, s) = if before.turn is :player { ("You", "") } else { ("Ama", "s") }
+  var lines = List<Text>()
+  if cut is some(Cut { side, depth }) {
+    lines.push("{who} cut{s} {depth} off the {side.name} of the {outcome.from.size()}.")
+  }
+
+  if outcome.taken is some((part, Need { panel, .. })) {
+    lines.push("{who} take{s} the {part.size()} as the {panel.title} of the {panel.garment.name}.")
+  }
+
+  for order in before.deal.orders {
+    name = "{if order.tailor is :player { "Your" } else { "Ama's" }} {order.garment.name} order"
+    match (before.standing(order), after.standing(order)) {
+      (:open, :sewn) => lines.push("  {name} is finished, and earns {order.garment.fee}!")
+      (:open, :lost) => lines.push("  {name} is lost: no cloth is left for it.")
+      (was, now) => expect was == now
+    }
+  }
+
+  lines
+}
+
+// A size as the books write it, and the first offcut that's at most one cut from giving it.
+fn Referee.entry(self, need: Need, offcuts: [Rect]) -> Text {
+  if @held.has(need) { return "✓" }
+  shape = need.panel.shape
+  size = match shape.grain {
+    :either => "{shape.long}x{shape.short}"
+    :along => "{shape.long}x{shape.short}↔"
+    :across => "{shape.short}x{shape.long}↕"
+  }
+
+  motif = match shape.motif {
+    none => ""
+    some(:mango) => "@"
+    some(:star) => "*"
+  }
+
+  near = offcuts.find_where(
+    from => divisions(from).any(parts => parts.any(part => @suits(part, need.panel)))
+  )
+  size + motif + if near is some(at) { ":{label(at)}" } else { "" }
+}
+
+// One tailor's column of the order books, with single spaces.
+fn Referee.book(self, tailor: Tailor, offcuts: [Rect]) -> List<Text> {
+  owner = if tailor is :player { "Your" } else { "Ama's" }
+  var lines: List<Text> = ["{owner} orders: {@fees(tailor)} earned"]
+  for order in @deal.orders.filter(order => order.tailor == tailor) {
+    progress: Text = match @standing(order) {
+      :sewn => "✓ sewn"
+      :lost => "lost"
+      :open => Panel.all
+        .filter(panel => panel.garment == order.garment)
+        .map(panel => @entry(Need { tailor, panel }, offcuts))
+        .join(" ")
+    }
+
+    lines.push("{order.garment.fee} {order.garment.name} {progress}")
+  }
+
+  lines
+}
+
+fn Referee.verdict(self) -> List<Text> {
+  (mine, hers) = (@fees(:player), @fees(:rival))
+  used = @held.sum(need => need.panel.shape.long * need.panel.shape.short)
+  [
+    "The table is bare. Of 162 squares, {used} became panels and {162 - used} scraps.",
+    if mine > hers {
+      "You win, {mine} to {hers}."
+    } else if hers > mine {
+      "Ama wins, {hers} to {mine}."
+    } else {
+      "It's a draw, at {mine} each."
+    },
+  ]
+}
+
+// Reads the sizes off the line about the scraps, in no special order.
+fn sizes_in(line: Str) -> List<Text> {
+  sizes =
+    line.strip_prefix("  To the scrap basket: ")?.strip_suffix(".") else panic("not about scraps")
+  sizes.split_text(", ").map(size => "{size}").sorted()
+}
+
+test "each turn, the books and the verdict are told as the referee saw them" (
+  seed: Int,
+  first: Tailor,
+) {
+  deal = orders.deal(seed)
+  var state = Game(deal, first), referee = Referee { deal, turn: first }, rng = random.new(seed)
+  while not state.is_over() {
+    (before, referee_before) = (copy state, copy referee)
+    move = random_move(state, edit rng)
+    outcome = outcome_of(state, move)
+    referee.apply(outcome)
+    state.play(move)
+
+    var told = report.turn(before, move, state)
+    if not referee.swept.is_empty() {
+      expect sizes_in(told.pop() else "") == referee.swept.map(r => r.size()).sorted()
+    }
+
+    expect told == news(referee_before, move.cut, outcome, referee)
+
+    // The books come just below the picture. The referee doesn't letter the offcuts itself.
+    offcuts = state.bolt.offcuts.map(piece => rect(piece))
+    (mine, hers) = (referee.book(:player, offcuts), referee.book(:rival, offcuts))
+    shown = report.overview(state)
+    expect shown[..19] == picture.draw(state.bolt, deal.print)
+    for row in 0..6 {
+      expect shown[19 + row].words().list().join(" ") == "{mine[row]} {hers[row]}"
+    }
+  }
+
+  expect report.verdict(state) == referee.verdict()
 }
