@@ -1,6 +1,6 @@
 import ./bolt { Taken }
 import ./cloth { Piece, Side }
-import ./helpers { duel, snip }
+import ./helpers { duel, random_move, snip }
 
 // The player is on turn, and B is a 5x9 whose top would do for a headwrap or a trouser leg.
 fn with_a_strip() -> Session {
@@ -276,4 +276,50 @@ test "doing as a hint says gets me the very piece that Ama would take" (seed: In
     expect taken == Taken { piece: pick.piece, need: pick.need }
     expect offer == as_seen(taken, sitting.state.bolt.offcuts[meant.at])
   }
+}
+
+// Plays a move on a game of the test's own, and returns its report.
+fn follow(edit state: Game, move: Move) -> List<Text> {
+  before = copy state
+  state.play(move)
+  report.turn(before, move, state)
+}
+
+// Types a move, and then its number if a list comes up. Returns the last answer.
+fn type_move(edit sitting: Session, move: Move) -> List<Text> {
+  offcut = sitting.state.bolt.offcuts[move.at]
+  answer = sitting.respond(commands.spell(label(move.at), move.cut))
+  if sitting.choices.is_empty() { return answer }
+
+  Pick { piece, need } = move.pick else panic("a list came up with nothing to take")
+  index = offers(sitting).find(as_seen(Taken { piece, need }, offcut)) else panic("it isn't listed")
+  sitting.respond("{index + 1}")
+}
+
+test "each round shows the new table, both turns, and then the prompt or the verdict" (
+  seed: Int,
+  first: Tailor,
+) {
+  var (sitting, answer) = start(seed, :apprentice, first)
+  var state = Game(orders.deal(seed), first), my_rng = random.new(seed), her_rng = random.new(seed)
+  var told = List<Text>()
+  loop {
+    if state.turn is :rival and not state.is_over() {
+      reply = rival.choose(state, :apprentice, edit her_rng)
+      told += follow(edit state, reply)
+    }
+
+    var expected: List<Text> = [""]
+    expected += report.overview(state) + [""] + told
+    expected += if state.is_over() { report.verdict(state) } else { ["Your cut?"] }
+    expect sitting.state == state and answer.last_items(expected.size) == expected
+    expect expected.all(line => line.char_count() <= 80)
+    if state.is_over() { break }
+
+    move = random_move(state, edit my_rng)
+    answer = type_move(edit sitting, move)
+    told = follow(edit state, move)
+  }
+
+  expect sitting.is_finished()
 }
