@@ -39,3 +39,9 @@ sum=$(sed -n 's/.*Of 162 squares, \([0-9]*\) became panels and \([0-9]*\) scraps
 [ "$(grep -c "That isn't a command" flood)" -eq 1 ]
 [ "$(grep -c 'that cut would miss' flood)" -eq 100000 ]
 grep -q 'You cut 4 off the left of the 18x9' flood
+
+# Input that can't be read, such as a folder, exits with 1.
+status=0
+"$PROGRAM" --seed 3 < . > unread 2> complaint || status=$?
+[ "$status" -eq 1 ]
+grep -q '^tailors: ' complaint
