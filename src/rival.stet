@@ -17,6 +17,7 @@ pub fn choose(state: Game, skill: Skill, edit rng: random.Rng) -> Move {
   require not state.is_over()
 
   claim succeeds and state.allows(result)
+  claim terminates
 
   var moves = state.moves()
   rng.shuffle(edit moves)
@@ -38,6 +39,9 @@ pub fn choose(state: Game, skill: Skill, edit rng: random.Rng) -> Move {
 // Returns how far the tailor on turn will be ahead after this many turns, if both play well.
 // This is an alpha-beta search: an answer at or beyond `floor` or `ceiling` is only a bound.
 fn lead_after(state: Game, turns: Int, floor: Int, ceiling: Int) -> Int {
+  proved require turns >= 0
+  decreases turns
+
   claim never fails
 
   if turns == 0 or state.is_over() { return lead(state) }

@@ -61,8 +61,16 @@ fn order_worth(state: Game, need: Need, cuts: CutCount) -> Int {
 }
 
 fn fewest_cuts(state: Game, need: Need) -> CutCount {
+  proved require state.wanted.has(need)
+
+  claim never panics
+
   var fewest: CutCount? = none
-  for piece in state.bolt.offcuts {
+  for at, piece in state.bolt.offcuts {
+    invariant fewest is not none or every seen in state.bolt.offcuts[..at] {
+      not fitting.holds(state.deal.print, seen, need.panel.shape)
+    }
+
     fewest = fitting.fewer(fewest, state.cuts_needed(piece, need))
   }
 
