@@ -293,10 +293,10 @@ pub fn Game.play(edit self, move: Move) {
   }
 
   spec after_cut = pieces_of(@bolt)
-  prove is_permutation(
-    after_cut + [(old @bolt.offcuts)[move.at]],
-    pieces_of(old @bolt) + parts_of(old @bolt.offcuts, move.at, move.cut),
-  )
+  spec offcut = (old @bolt.offcuts)[move.at]
+  spec with_parts = pieces_of(old @bolt) + parts_of(old @bolt.offcuts, move.at, move.cut)
+  prove is_permutation(after_cut + [offcut], with_parts)
+
   if move.pick is some(pick) {
     at = @bolt.offcuts.find(pick.piece) else panic("a pick is a part that's on the table")
     prove (old @wanted).has(pick.need)
@@ -315,12 +315,8 @@ pub fn Game.play(edit self, move: Move) {
   prove is_permutation(pieces_of(@bolt), after_cut)
   tidy_up(edit @bolt, edit @wanted, @deal)
   prove is_permutation(pieces_of(@bolt), after_cut)
-  proof counts_carry_over(
-    pieces_of(@bolt),
-    after_cut,
-    [(old @bolt.offcuts)[move.at]],
-    pieces_of(old @bolt) + parts_of(old @bolt.offcuts, move.at, move.cut),
-  )
+  proof counts_carry_over(pieces_of(@bolt), after_cut, [offcut], with_parts)
+
   @turn = @turn.other()
 }
 

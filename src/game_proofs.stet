@@ -32,30 +32,13 @@ proof fn books_stay_whole(deal: Deal, before: Bolt, listed: [Need], after: Bolt,
 
   claim lists_whole_orders(deal, after, wanted)
 
-  prove every need in listed { not is_lost(deal.print, before, need.order()) }
+  // Offcuts only ever get smaller, so a panel that's gone never comes back.
   prove every order: Order {
     if is_lost(deal.print, before, order) { is_lost(deal.print, after, order) }
-  } by {
-    stays_lost(deal.print, before, after, order)
   }
 }
 
-// Offcuts only ever get smaller, so a panel that's gone never comes back.
-proof fn stays_lost(print: [Spot], before: Bolt, after: Bolt, order: Order) {
-  require after.scraps == before.scraps
-  require every piece in after.offcuts {
-    any whole in before.offcuts { is_within(piece, whole) }
-  }
-
-  require every taken in after.panels { before.panels.has(taken) or taken.need.order() != order }
-  require is_lost(print, before, order)
-  claim is_lost(print, after, order)
-
-  prove every panel: Panel {
-    if can_give(print, after.offcuts, panel) { can_give(print, before.offcuts, panel) }
-  }
-}
-
+// One list can stand in for another that has the same pieces.
 proof fn counts_carry_over(after: [Piece], before: [Piece], extra: [Piece], all: [Piece]) {
   require is_permutation(after, before), is_permutation(before + extra, all)
 

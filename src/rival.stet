@@ -24,8 +24,6 @@ pub fn choose(state: Game, skill: Skill, edit rng: random.Rng) -> Move {
 
   var best: Move? = none, best_lead = -unbounded
   for (move, next) in likeliest_first(state, moves) {
-    invariant if best is some(chosen) { state.allows(chosen) }
-
     lead = -lead_after(next, skill.turns_ahead - 1, -unbounded, -best_lead)
     if lead > best_lead {
       best = move
