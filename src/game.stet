@@ -74,6 +74,10 @@ spec fn is_useful(print: [Spot], piece: Piece, wanted: [Need]) -> Bool {
 }
 
 pub fn Game.new(take deal: Deal, first: Tailor) -> Game {
+  claim result.deal == deal and result.turn == first
+  claim result.bolt.panels.is_empty()
+    and is_permutation(pieces_of(result.bolt), [cloth.whole_bolt()])
+
   var bolt = Bolt(), wanted = deal.orders.flat_map(order => order.needs())
 
   // A real deal loses nothing here, but the rules above have to hold for any.
@@ -92,7 +96,12 @@ pub fn Game.is_sewn(self, order: Order) -> Bool {
 
 pub fn Game.is_open(self, order: Order) -> Bool { @wanted.any(need => need.order() == order) }
 
-pub fn Game.is_over(self) -> Bool { @bolt.offcuts.is_empty() }
+pub fn Game.is_over(self) -> Bool {
+  // The duel goes on for just as long as an order is open.
+  claim result == @wanted.is_empty()
+
+  @bolt.offcuts.is_empty()
+}
 
 // Returns the tailor who has earned more, or none if they're level.
 pub fn Game.leader(self) -> Tailor? {
