@@ -14,6 +14,11 @@ None.
 8. No two lines of a list of choices read the same.
 9. The piece that I get is the one that my chosen line named.
 10. A hint that takes a panel tells me exactly which choice to make.
+11. A legal move is accepted, the cut that's made is the one that I asked for, and the panel goes to
+    the tailor on turn.
+12. A panel of an order is taken at most once, and the held, wanted and lost panels make up the two
+    books.
+13. A lost order is closed, useless cloth is swept up, and an unfinished duel always has a move.
 
 ## Other rules
 - The rival is always the computer. There's no game for two people.

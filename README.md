@@ -44,25 +44,62 @@ for a cut that leaves you two such chances, and leaves her none.
 
 ## What's proved
 
+These hold for every deal and every run of play.
+
+**The cloth**
 - A cut runs from edge to edge, and its two parts cover just the piece that was cut.
 - The table, the panels and the scraps always add up to the bolt's area, and each square is in
   exactly one of them. So no cloth serves as two panels, or in two garments.
+- The count of cuts finds a panel in an offcut exactly when one is there, and gives the fewest of
+  its sides that have to be cut.
+- No scrap has a panel in it that's still wanted, and every offcut on the table has one that is.
+
+**The orders**
 - Every panel that's taken is for an order in that tailor's book, and matches its size, grain and
-  motif.
-- A move takes the very piece that it names, and no other. Whether that piece is the left, right,
-  top or bottom half of its offcut, or no half, is worked out correctly. Putting that into a choice
-  or a hint, and finding the move for the number that's typed, are only tested.
+  motif. No panel of an order is taken twice.
+- Each panel in the two books is just one of held, wanted, or lacking from a lost order. An order is
+  closed as lost exactly when a panel that it lacks can't be cut from the table, and throwing cloth
+  away is never the cause.
 - A tailor's earnings are the fees of the garments whose panels they all hold, each counted once.
-- No scrap has a panel in it that's still wanted, and an order is only called lost if a panel that
-  it wants is in none of the offcuts. That the list of wanted panels starts complete, and that a
-  take crosses off just its own panel, is only tested.
-- A refused move changes nothing. Any other passes the turn, and a duel can't go on forever.
+- The verdict names whoever has earned more, or a draw, with the right fees. That it's printed when
+  the duel ends is only tested.
+
+**A turn**
+- Every legal move is accepted, and any other is refused and changes nothing. A legal move cuts one
+  offcut or picks one up, and takes a wanted panel if there's one that fits. A pick-up has to fit.
+- The cut that's made is the one that the move names, and every other piece stays whole. The tailor
+  on turn gets the very piece that the move names, and no other. Then the turn passes.
+- The duel is over exactly when no order is open. Until then there's always a legal move, and a duel
+  can't go on forever.
+- Ama's search ends, and the move that she chooses is legal. That it's a good one is only tested.
+
+**What you type.** These start from the command that a line was read as. Reading it is only tested.
+- It's your turn whenever a line is read.
+- A line that doesn't ask for a legal move changes nothing, unless it's `quit`: not the table, the
+  turn, a list of choices that's waiting, or what Ama will do.
+- A line that does ask for one has it played, or else has its choices listed while the table waits.
+  The list has all that you could take, except that twin panels, such as two sleeves, may share a
+  line.
+- Each choice that's waiting is legal, and typing its number gets you its very piece. Which half of
+  the offcut that is, if any, is worked out correctly. The words of the list, and the numbers that
+  are printed beside them, are only tested.
 
 ## What's only tested
 
-A slow, separate referee follows whole duels, and checks which moves are allowed, that there always
-is one, and the scraps, open orders and fees after each. The count of cuts and Ama's search are
-compared with trying everything. The deal, the values, the commands, the choice of the winner and
-all that's printed are tested by examples and generated input, and a script plays the built program.
-In random duels, every line of every list of choices is tried, and every hint that takes a panel is
-followed, to check that the lines differ and that each gives the piece that it names.
+- A slow, separate referee follows whole random duels. After each turn it checks the moves that Ama
+  has to choose from, the table, the turn's report and both order books as they're printed, and at
+  the end it checks the verdict.
+- The picture of every position in random duels is compared with a second way to draw it.
+- Whole duels are typed in, to check that each round prints the new table, both tailors' turns, and
+  the prompt or the verdict.
+- In random duels, every line of every list of choices is tried, and every hint that takes a panel
+  is followed, to check that the lines differ and that each gives the piece that it names.
+- The count of cuts and Ama's search are compared with trying everything.
+- The deal, the values of offcuts, the commands, the options and the exit codes are tested by
+  examples and generated input, and a script plays the built program.
+
+## What's checked as it runs
+
+Playing a move and listing the moves are proved never to panic. The rest of the program isn't.
+There, an overflow, an index that's out of range or a broken `require` would stop it, and so would
+Ama's search if it came back with no move.
