@@ -323,3 +323,17 @@ test "each round shows the new table, both turns, and then the prompt or the ver
 
   expect sitting.is_finished()
 }
+
+test "a turn that sweeps up 19 offcuts is told within 80 columns" {
+  var sitting = start(50, :apprentice, :player).0
+  for line in "a r 1,c l 1,c l 1,g l 1,a r 4,j l 1,b b 4,g l 1,a l 1,i l 1".split(',') {
+    _ = sitting.respond(line)
+  }
+
+  expect sitting.respond("h t 1").last_items(4).join("\n") == """
+      To the scrap basket: 7x1, 1x7, 4x1, 1x4, 2x3, 1x9, 1x4, 1x7, 1x7, 1x7, 1x7,
+      7x1, 1x9, 1x9, 1x9, 1x9, 1x9, 1x9, 1x5.
+    The table is bare. Of 162 squares, 27 became panels and 135 scraps.
+    Ama wins, 38 to 0.
+    """
+}
