@@ -1,3 +1,4 @@
+import random
 import ./cloth { Cut, Side }
 import ./helpers { duel, snip }
 
@@ -67,4 +68,24 @@ test "the verdict names the winner and accounts for the cloth" {
   snip(edit lost, 0, :left, 3)
   snip(edit lost, 0, :top, 3)
   expect verdict(lost)[1] == "Ama wins, 26 to 0."
+}
+
+fn played(take state: Game, move: Move) -> Game {
+  state.play(move) catch _ { panic("the game refused a move that it had listed") }
+  state
+}
+
+// Random duels never crowd the table, so here both tailors leave as many offcuts as they can.
+test "whatever is said of a crowded table, or of any move on it, fits in 80 columns" (seed: Int) {
+  var state = Game(orders.deal(seed), :player), rng = random.new(seed)
+  while not state.is_over() {
+    var lines = overview(state), moves = state.moves()
+    for at in 0..state.bolt.offcuts.size { lines += uses(state, at) }
+    for move in moves { lines += turn(state, move, played(state, move)) }
+    expect lines.filter(line => line.char_count() > 80) == []
+
+    rng.shuffle(edit moves)
+    state = moves.map(move => played(state, move)).max_by(next => next.bolt.offcuts.size)
+      else panic("a tailor has no move")
+  }
 }
