@@ -40,5 +40,6 @@ None.
   take" and "Ama takes" give only the size.
 - Choices for the part on the side that the player typed come first.
 - A mistyped or impossible command doesn't use up the turn, and a hint doesn't change Ama's play.
+- A list of scraps that would pass 80 columns goes on to the next line, with the same indent.
 - Quitting, or the end of the input, leaves the duel with no winner and exit code 0. Nothing is saved.
 - A bad option exits with 2, and input that can't be read with 1.

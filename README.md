@@ -94,6 +94,7 @@ These hold for every deal and every run of play.
   the prompt or the verdict.
 - In random duels, every line of every list of choices is tried, and every hint that takes a panel
   is followed, to check that the lines differ and that each gives the piece that it names.
+- Lines fit in 80 columns, even in duels where both tailors crowd the table with offcuts.
 - The count of cuts and Ama's search are compared with trying everything.
 - The deal, the values of offcuts, the commands, the options and the exit codes are tested by
   examples and generated input, and a script plays the built program.

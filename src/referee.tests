@@ -176,7 +176,7 @@ fn Referee.standing(self, order: Order) -> Standing {
   if lacking.all(need => @table.any(r => @could_give(r, need.panel))) { :open } else { :lost }
 }
 
-// What the report of a turn should say, apart from its line about the scraps.
+// What the report of a turn should say, apart from its lines about the scraps.
 fn news(before: Referee, cut: Cut?, outcome: Outcome, after: Referee) -> List<Text> {
   (who, s) = if before.turn is :player { ("You", "") } else { ("Ama", "s") }
   var lines = List<Text>()
@@ -257,8 +257,9 @@ fn Referee.verdict(self) -> List<Text> {
   ]
 }
 
-// Reads the sizes off the line about the scraps, in no special order.
-fn sizes_in(line: Str) -> List<Text> {
+// Reads the sizes off the lines about the scraps, in no special order.
+fn sizes_in(lines: [Text]) -> List<Text> {
+  line = lines.join("\n").replace("\n  ", " ")
   sizes =
     line.strip_prefix("  To the scrap basket: ")?.strip_suffix(".") else panic("not about scraps")
   sizes.split_text(", ").map(size => "{size}").sorted()
@@ -279,7 +280,8 @@ test "each turn, the books and the verdict are told as the referee saw them" (
 
     var told = report.turn(before, move, state)
     if not referee.swept.is_empty() {
-      expect sizes_in(told.pop() else "") == referee.swept.map(r => r.size()).sorted()
+      at = told.find_where(line => line.contains("scrap basket")) else panic("no scraps are told")
+      expect sizes_in(told.split_off(at)) == referee.swept.map(r => r.size()).sorted()
     }
 
     expect told == news(referee_before, move.cut, outcome, referee)

@@ -1,4 +1,5 @@
 // The words that the player reads about a duel: the order books, the offcuts and each turn.
+import unicode/wrapping
 import ./cloth { Piece, bolt_height, bolt_width }
 import ./fitting { CutCount, Shape }
 import ./game { Game, Move, Pick }
@@ -14,6 +15,7 @@ pub fn overview(state: Game) -> List<Text> {
 }
 
 const legend: Text = "(↔ ↕ can't be turned   @ * centered motif   :B within one cut of B   ✓ taken)"
+const screen_width = 80
 const column_width = 38
 
 fn side_by_side(left: Str, right: Str) -> Text {
@@ -144,10 +146,18 @@ pub fn turn(before: Game, move: Move, after: Game) -> List<Text> {
 
   swept = after.bolt.scraps[before.bolt.scraps.size..]
   if not swept.is_empty() {
-    lines.push("  To the scrap basket: {swept.map(scrap => scrap.size_text()).join(", ")}.")
+    lines += indented("To the scrap basket: {swept.map(scrap => scrap.size_text()).join(", ")}.")
   }
 
   lines
+}
+
+// Indents a sentence, over as many lines as it needs to fit the screen.
+fn indented(sentence: Str) -> List<Text> {
+  margin = "  "
+  wrapping
+    .at_spaces(sentence, F64(screen_width - margin.size), word => F64(word.char_count()))
+    .map(row => margin + row)
 }
 
 pub fn verdict(state: Game) -> List<Text> {
