@@ -337,3 +337,8 @@ test "a turn that sweeps up 19 offcuts is told within 80 columns" {
     Ama wins, 38 to 0.
     """
 }
+
+test "a cut that lacks its offcut or its side gets an example of a whole one" {
+  var sitting = with_a_strip()
+  expect sitting.respond(each("cut left 3", "cut b 3", "take top 2")) == [Mistake.nonsense.answer]
+}
