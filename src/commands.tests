@@ -1,3 +1,6 @@
+import ./cloth { bolt_height, bolt_width }
+import ./picture
+
 test "a cut can be written in full or in short, in any case" {
   line = each("cut B left 3", "b l 3", "  CUT b  Left\t3 ", "B left 3")
   expect parse(line) == :cut("B", Cut { side: :left, depth: 3 })
@@ -31,4 +34,37 @@ test "anything else isn't a command" {
 test "a move that's spelled out reads back" (cut: Cut?) {
   expected: Command = if cut is some(line) { :cut("AB", line) } else { :pick_up("AB") }
   expect parse(spell("AB", cut)) == expected
+}
+
+// Says which word a line needs to begin with, to be this command in full.
+fn first_word(command: Command) -> Str? {
+  match command {
+    :cut(_, _) => "cut"
+    :pick_up(_) => "take"
+    :value(_) => "value"
+    :hint => "hint"
+    :look => "look"
+    :help => "help"
+    :quit => "quit"
+    :choose(_) | :blank => none
+  }
+}
+
+test "a line that begins with a command's word is that command, about the offcut after it" {
+  first = each("cut", "take", "value", "hint", "look", "help", "quit")
+  words = ["", "a", "b", "ab", "left", "top", "3", "cut", "take"]
+  rest = "{each(words)} {each(words)} {each(words)}"
+  command = parse("{first} {rest}") else return
+
+  expect first_word(command) == first
+  if command is :cut(label, _) | :pick_up(label) | :value(label) {
+    expect rest.upper_ascii().words().first() == label
+  }
+}
+
+test "every label that the table could have is read, in full or in short" {
+  label = picture.label(each(0..bolt_width * bolt_height))
+  cut = Cut { side: :top, depth: 2 }
+  expect parse("cut {label} top 2") == :cut(label, cut) and parse("{label} t 2") == :cut(label, cut)
+  expect parse("take {label}") == :pick_up(label) and parse("value {label}") == :value(label)
 }
