@@ -39,6 +39,8 @@ None.
   cut, even if no list would follow. Other parts, an offcut that's picked up, and the reports "You
   take" and "Ama takes" give only the size.
 - Choices for the part on the side that the player typed come first.
+- A cut may leave out the word `cut` only if it then starts with one or two letters, as a label has.
+  So `cut left 3` isn't a command, and gets an example of one.
 - A mistyped or impossible command doesn't use up the turn, and a hint doesn't change Ama's play.
 - A list of scraps that would pass 80 columns goes on to the next line, with the same indent.
 - Quitting, or the end of the input, leaves the duel with no winner and exit code 0. Nothing is saved.

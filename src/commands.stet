@@ -23,6 +23,10 @@ pub const summary = """
     help, quit
   """
 
+// Two letters can label every square of the bolt. A line that starts with a longer word, such as
+// "cut left 3", isn't the short form of a cut.
+const longest_label = 2
+
 // Returns none if the line isn't a command.
 pub fn parse(line: Str) -> Command? {
   lowered = line.lower_ascii()
@@ -35,10 +39,14 @@ pub fn parse(line: Str) -> Command? {
     [number] => :choose(try number.to_int())
     ["take", label] => :pick_up(try parse_label(label))
     ["value", label] => :value(try parse_label(label))
-    ["cut", label, side, depth] | [label, side, depth] =>
-      :cut(try parse_label(label), Cut { side: try parse_side(side), depth: try depth.to_int() })
+    ["cut", label, side, depth] => parse_cut(label, side, depth)
+    [label, side, depth] if label.size <= longest_label => parse_cut(label, side, depth)
     else => none
   }
+}
+
+fn parse_cut(label: Str, side: Str, depth: Str) -> Command? {
+  :cut(try parse_label(label), Cut { side: try parse_side(side), depth: try depth.to_int() })
 }
 
 fn parse_label(word: Str) -> Text? {
