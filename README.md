@@ -91,7 +91,8 @@ These hold for every deal and every run of play.
   the end it checks the verdict.
 - The picture of every position in random duels is compared with a second way to draw it.
 - Whole duels are typed in, to check that each round prints the new table, both tailors' turns, and
-  the prompt or the verdict.
+  the prompt or the verdict, and that Ama plays at the level that was chosen. The answers to `look`,
+  `value` and `hint` are checked at each turn of random duels.
 - In random duels, every line of every list of choices is tried, and every hint that takes a panel
   is followed, to check that the lines differ and that each gives the piece that it names.
 - Lines fit in 80 columns, even in duels where both tailors crowd the table with offcuts.

@@ -296,16 +296,20 @@ fn type_move(edit sitting: Session, move: Move) -> List<Text> {
   sitting.respond("{index + 1}")
 }
 
+// Two levels show that the one that I chose is used. The master is too slow for so many duels.
+const quick_skills = [Skill.apprentice, Skill.journeyman]
+
 test "each round shows the new table, both turns, and then the prompt or the verdict" (
   seed: Int,
   first: Tailor,
 ) {
-  var (sitting, answer) = start(seed, :apprentice, first)
+  skill = each(quick_skills)
+  var (sitting, answer) = start(seed, skill, first)
   var state = Game(orders.deal(seed), first), my_rng = random.new(seed), her_rng = random.new(seed)
   var told = List<Text>()
   loop {
     if state.turn is :rival and not state.is_over() {
-      reply = rival.choose(state, :apprentice, edit her_rng)
+      reply = rival.choose(state, skill, edit her_rng)
       told += follow(edit state, reply)
     }
 
@@ -322,6 +326,24 @@ test "each round shows the new table, both turns, and then the prompt or the ver
   }
 
   expect sitting.is_finished()
+}
+
+test "a question is answered for this table, the offcut that I named and the rival that I chose" (
+  seed: Int,
+) {
+  skill = each(quick_skills)
+  for turn in turns_of(seed) {
+    var sitting = Session { ..turn, skill }, rng = copy turn.rng
+    state = turn.state
+    expect sitting.respond("look")[1..] == report.overview(state) + ["", "Your cut?"]
+    for at in 0..state.bolt.offcuts.size {
+      expect sitting.respond("value {label(at)}") == report.uses(state, at)
+    }
+
+    meant = rival.choose(state, skill, edit rng)
+    expect sitting.respond("hint")[0].trim_suffix(".").cut(',').0
+      == "Hint: {commands.spell(label(meant.at), meant.cut)}"
+  }
 }
 
 test "a turn that sweeps up 19 offcuts is told within 80 columns" {
