@@ -87,8 +87,8 @@ These hold for every deal and every run of play.
 ## What's only tested
 
 - A slow, separate referee follows whole random duels. After each turn it checks the moves that Ama
-  has to choose from, the table, the turn's report and both order books as they're printed, and at
-  the end it checks the verdict.
+  has to choose from, the table, and the turn's report, both order books and each offcut's values as
+  they're printed. At the end it checks the verdict.
 - The picture of every position in random duels is compared with a second way to draw it.
 - Whole duels are typed in, to check that each round prints the new table, both tailors' turns, and
   the prompt or the verdict, and that Ama plays at the level that was chosen. The answers to `look`,
@@ -97,8 +97,8 @@ These hold for every deal and every run of play.
   is followed, to check that the lines differ and that each gives the piece that it names.
 - Lines fit in 80 columns, even in duels where both tailors crowd the table with offcuts.
 - The count of cuts and Ama's search are compared with trying everything.
-- The deal, the values of offcuts, the commands, the options and the exit codes are tested by
-  examples and generated input, and a script plays the built program.
+- The deal, the commands, the options and the exit codes are tested by examples and generated input,
+  and a script plays the built program.
 
 ## What's checked as it runs
 

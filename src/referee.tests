@@ -200,10 +200,9 @@ fn news(before: Referee, cut: Cut?, outcome: Outcome, after: Referee) -> List<Te
   lines
 }
 
-// A size as the books write it, and the first offcut that's at most one cut from giving it.
-fn Referee.entry(self, need: Need, offcuts: [Rect]) -> Text {
-  if @held.has(need) { return "✓" }
-  shape = need.panel.shape
+// A panel's size, grain and motif, as the books write them.
+fn written(panel: Panel) -> Text {
+  shape = panel.shape
   size = match shape.grain {
     :either => "{shape.long}x{shape.short}"
     :along => "{shape.long}x{shape.short}↔"
@@ -216,10 +215,16 @@ fn Referee.entry(self, need: Need, offcuts: [Rect]) -> Text {
     some(:star) => "*"
   }
 
+  size + motif
+}
+
+// A panel in the books, and the first offcut that's at most one cut from giving it.
+fn Referee.entry(self, need: Need, offcuts: [Rect]) -> Text {
+  if @held.has(need) { return "✓" }
   near = offcuts.find_where(
     from => divisions(from).any(parts => parts.any(part => @suits(part, need.panel)))
   )
-  size + motif + if near is some(at) { ":{label(at)}" } else { "" }
+  written(need.panel) + if near is some(at) { ":{label(at)}" } else { "" }
 }
 
 // One tailor's column of the order books, with single spaces.
@@ -297,4 +302,74 @@ test "each turn, the books and the verdict are told as the referee saw them" (
   }
 
   expect report.verdict(state) == referee.verdict()
+}
+
+// Tries the panel in every place, and counts its sides that aren't on the edge.
+fn Referee.cuts_to(self, r: Rect, panel: Panel) -> Int? {
+  var counts = List<Int>()
+  shape = panel.shape
+  for (width, height) in [(shape.long, shape.short), (shape.short, shape.long)] {
+    for left in r.left..=r.right - width {
+      for top in r.top..=r.bottom - height {
+        (right, bottom) = (left + width, top + height)
+        if not @suits(Rect { left, top, right, bottom }, panel) { continue }
+        inside = [left != r.left, top != r.top, right != r.right, bottom != r.bottom]
+        counts.push(inside.count(is_inside => is_inside))
+      }
+    }
+  }
+
+  counts.min()
+}
+
+// One use for an offcut: its worth in cents, how that's written, and the panel that it's for.
+data Use { cents: Int, text: Text, panel: Panel }
+
+// The order's fee is reduced for this panel, and then for the nearest source of each other one.
+fn Referee.use_for(self, r: Rect, need: Need) -> Use? {
+  percent = [80, 65, 45, 35, 30]
+  cuts = try @cuts_to(r, need.panel)
+  var cents = need.panel.garment.fee * percent[cuts]
+  for other in @lacks(need.order()).filter(other => other != need) {
+    nearest = @table.filter_map(from => @cuts_to(from, other.panel)).min() else panic("it's lost")
+    cents = cents * percent[nearest] / 100
+  }
+
+  distance = ["fits now", "1 cut", "2 cuts", "3 cuts", "4 cuts"][cuts]
+  text = "{(F64(cents) / 100.0).to_fixed(1)} {need.panel.garment.name}, {distance}"
+  Use { cents, text, panel: need.panel }
+}
+
+fn single_spaced(lines: [Text]) -> List<Text> { lines.map(line => line.words().list().join(" ")) }
+
+test "each offcut is valued for both books as the referee works it out" (seed: Int) {
+  deal = orders.deal(seed)
+  var state = Game(deal, :player), referee = Referee { deal, turn: :player }, rng = random.new(seed)
+  while not state.is_over() {
+    wanted = referee.wanted()
+    var rows: List<Text> = ["Offcut Worth to you Worth to Ama"]
+    for at, piece in state.bolt.offcuts {
+      r = rect(piece)
+      var row = "{label(at)} {r.size()}", listed = List<Text>()
+      for (tailor, whom) in [(Tailor.player, "you"), (Tailor.rival, "Ama")] {
+        best_first = wanted
+          .filter(need => need.tailor == tailor)
+          .filter_map(need => referee.use_for(r, need))
+          .sorted_by(use => -use.cents)
+        row += " {best_first.first()?.text else "-"}"
+        ending = if best_first.is_empty() { " nothing." } else { ":" }
+        listed.push("{label(at)}, the {r.size()}, could give {whom}{ending}")
+        listed += best_first.map(use => "{use.text}: the {use.panel.title}, {written(use.panel)}")
+      }
+
+      rows.push(row)
+      expect single_spaced(report.uses(state, at)) == listed
+    }
+
+    expect single_spaced(report.overview(state).last_items(rows.size)) == rows
+
+    move = random_move(state, edit rng)
+    referee.apply(outcome_of(state, move))
+    state.play(move)
+  }
 }
