@@ -48,6 +48,7 @@ pub fn Bolt.cut(edit self, at: Size, cut: Cut) {
 pub fn Bolt.take_panel(edit self, at: Size, need: Need) {
   require at < @offcuts.size
 
+  claim @panels == old @panels + [Taken { piece: (old @offcuts)[at], need }]
   claim is_permutation(pieces_of(self), pieces_of(old self))
 
   @panels.push(Taken { piece: @offcuts.remove(at), need })
@@ -56,6 +57,7 @@ pub fn Bolt.take_panel(edit self, at: Size, need: Need) {
 pub fn Bolt.scrap(edit self, at: Size) {
   require at < @offcuts.size
 
+  claim @scraps == old @scraps + [(old @offcuts)[at]]
   claim is_permutation(pieces_of(self), pieces_of(old self))
 
   @scraps.push(@offcuts.remove(at))

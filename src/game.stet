@@ -201,6 +201,7 @@ pub fn Game.moves_for(self, at: Int, cut: Cut?) -> List<Move> {
     succeeds
   }
 
+  claim terminates
   claim never panics
 
   claim if succeeds {

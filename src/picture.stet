@@ -6,6 +6,8 @@ import ./orders { Tailor }
 
 // The name of the offcut at this index: A to Z, and then AA, AB and so on.
 pub fn label(at: Size) -> Text {
+  decreases at
+
   letter = "{Char(u8(65 + at % 26))}"
   if at < 26 { letter } else { label(at / 26 - 1) + letter }
 }

@@ -124,6 +124,10 @@ fn Session.find(self, name: Str) -> Size? {
     every at in 0..@state.bolt.offcuts.size { label(at) != name }
   }
 
+  // The claims on `respond` assume that this returns. `label` recurses once for each letter.
+  claim terminates
+  claim never panics except ["deep recursion"]
+
   for at in 0..@state.bolt.offcuts.size {
     if label(at) == name { return at }
   }
