@@ -1,7 +1,18 @@
 # Notes
 
 ## Open questions
-None.
+- **Should an order be lost once its panels can't all be cut together?** Today each panel is judged
+  alone, so an order stays open while its panels all depend on the same cloth. It's then valued as
+  if it could be finished, by Ama too, and a part that fits it has to be taken. No fee is paid
+  wrongly. About 4 in 10 duels of mostly random play have such an order, and about 1 in 12 go on
+  when no order can be finished.
+
+  To see one, play `--seed 1261` with `a l 3`, `b l 1`, `c l 5`, `a l 7`, `b t 1`, `b t 3`, `c t 3`,
+  `b l 4`, `c t 1`, `b l 4` and `a l 4`. The shirt lacks a 4x3 and two 2x3s, and only one 4x3 offcut
+  can give any of them, yet that offcut reads `6.4 shirt, fits now`.
+
+  The alternative is to close such an order at once. That would change Ama's play, sweep cloth up
+  sooner and end some duels earlier, and her search would be slower.
 
 ## Rules that must always hold
 1. Every cut runs straight from one edge of a piece to the opposite edge.
@@ -44,4 +55,5 @@ None.
 - A mistyped or impossible command doesn't use up the turn, and a hint doesn't change Ama's play.
 - A list of scraps that would pass 80 columns goes on to the next line, with the same indent.
 - Quitting, or the end of the input, leaves the duel with no winner and exit code 0. Nothing is saved.
-- A bad option exits with 2, and input that can't be read with 1.
+- A bad option exits with 2, input that can't be read with 1, and output that can't be written with
+  101.

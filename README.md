@@ -37,7 +37,8 @@ Sizes are width by height, and the grain runs from left to right. In an order bo
 | `4x2:B` | is at most one cut away, in offcut B |
 
 Each offcut is valued for both books: the fee of the best order that it could serve, reduced for
-every panel and cut that the order still needs. It's an estimate, and Ama plays by it.
+every panel and cut that the order still needs. It's an estimate, and Ama plays by it. Each panel is
+judged alone, so an order can be open, and have a value, when there isn't cloth for all of them.
 
 A tip: a strip that's one cut from a panel will be spoiled or taken before you get back to it. Look
 for a cut that leaves you two such chances, and leaves her none.
@@ -95,7 +96,8 @@ These hold for every deal and every run of play.
   `value` and `hint` are checked at each turn of random duels.
 - In random duels, every line of every list of choices is tried, and every hint that takes a panel
   is followed, to check that the lines differ and that each gives the piece that it names.
-- Lines fit in 80 columns, even in duels where both tailors crowd the table with offcuts.
+- The table, the values and each turn's report fit in 80 columns, even when both tailors crowd the
+  table with offcuts.
 - The count of cuts and Ama's search are compared with trying everything.
 - The deal, the commands, the options and the exit codes are tested by examples and generated input,
   and a script plays the built program.
