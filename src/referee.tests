@@ -192,7 +192,7 @@ fn news(before: Referee, cut: Cut?, outcome: Outcome, after: Referee) -> List<Te
     name = "{if order.tailor is :player { "Your" } else { "Ama's" }} {order.garment.name} order"
     match (before.standing(order), after.standing(order)) {
       (:open, :sewn) => lines.push("  {name} is finished, and earns {order.garment.fee}!")
-      (:open, :lost) => lines.push("  {name} is lost: no cloth is left for it.")
+      (:open, :lost) => lines.push("  {name} is lost: not enough cloth is left for it.")
       (was, now) => expect was == now
     }
   }

@@ -138,7 +138,7 @@ pub fn turn(before: Game, move: Move, after: Game) -> List<Text> {
     ending = if after.is_sewn(order) {
       "is finished, and earns {order.garment.fee}!"
     } else {
-      "is lost: no cloth is left for it."
+      "is lost: not enough cloth is left for it."
     }
 
     lines.push("  {whose} {order.garment.name} order {ending}")

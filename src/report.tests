@@ -43,7 +43,7 @@ test "a duel is told turn by turn" {
   expect told(edit state, 1, :top, 2) == """
     Ama cuts 2 off the top of the 5x9.
     Ama takes the 5x2 as the cloth of the headwrap.
-      Your cap order is lost: no cloth is left for it.
+      Your cap order is lost: not enough cloth is left for it.
       Ama's headwrap order is finished, and earns 5!
     """
   expect told(edit state, 1, :left, 1) == """
