@@ -364,3 +364,26 @@ test "a cut that lacks its offcut or its side gets an example of a whole one" {
   var sitting = with_a_strip()
   expect sitting.respond(each("cut left 3", "cut b 3", "take top 2")) == [Mistake.nonsense.answer]
 }
+
+// Starts a duel against the apprentice, and returns it with the answer to the last of these lines.
+fn after_typing(seed: Int, lines: Str) -> (Session, List<Text>) {
+  var (sitting, answer) = start(seed, :apprentice, :player)
+  for line in lines.split(',') { answer = sitting.respond(line) }
+  (sitting, answer)
+}
+
+test "my trousers are lost when the only cloth for them would give just one leg" {
+  var (sitting, answer) = after_typing(21, "a l 8,b l 4,a r 4,a l 3")
+  expect answer.last_items(5).join("\n") == """
+    You cut 3 off the left of the 6x6.
+      Your trousers order is lost: not enough cloth is left for it.
+    Ama cuts 2 off the top of the 3x6.
+    Ama takes the 3x4 as the body of the shirt.
+    Your cut?
+    """
+  expect answer.any(line => line.starts_with(" 12 trousers   lost"))
+
+  values = sitting.respond("value C")
+  expect values[0] == "C, the 5x3, could give you:"
+  expect not values.any(line => line.contains("trousers"))
+}
