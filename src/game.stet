@@ -4,6 +4,7 @@ part game_proofs
 import ./bolt { Bolt, Taken, pieces_of }
 import ./cloth { Cut, Piece }
 import ./fitting { CutCount, Spot, holds, is_within, matches }
+import ./layout { can_supply }
 import ./orders { Deal, Garment, Need, Order, Panel, Tailor }
 
 // A piece, and the panel that it's taken as.
@@ -37,7 +38,12 @@ pub type Game {
     not holds(@deal.print, scrap, need.panel.shape)
   }
 
-  // An order that's lost doesn't stay open: each panel that's wanted can still be cut.
+  // An order that's lost doesn't stay open: the table can supply all that it lacks, together.
+  claim every need in @wanted {
+    can_supply(@deal.print, @bolt.offcuts, lacked_by(@bolt.panels, need.order()))
+  }
+
+  // So each panel that's wanted can still be cut.
   claim every need in @wanted { can_give(@deal.print, @bolt.offcuts, need.panel) }
 
   // Useless cloth doesn't stay on the table: each offcut has a panel in it that's wanted.
@@ -54,15 +60,17 @@ spec fn is_held(panels: [Taken], need: Need) -> Bool {
   any taken in panels { taken.need == need }
 }
 
-// The order lacks a panel that's nowhere in the loose cloth. The scraps count too, so an order can
-// only be lost by a cut or a take, and never because its cloth was thrown away.
+spec fn lacked_by(panels: [Taken], order: Order) -> [Panel] {
+  Panel.all.filter(
+    panel => panel.garment == order.garment
+      and not is_held(panels, Need { tailor: order.tailor, panel })
+  )
+}
+
+// The loose cloth can't supply all the panels that the order lacks. The scraps count too, so an
+// order can only be lost by a cut or a take, and never because its cloth was thrown away.
 spec fn is_lost(print: [Spot], bolt: Bolt, order: Order) -> Bool {
-  any panel: Panel {
-    panel.garment == order.garment
-      and not is_held(bolt.panels, Need { tailor: order.tailor, panel })
-      and not can_give(print, bolt.offcuts, panel)
-      and not can_give(print, bolt.scraps, panel)
-  }
+  not can_supply(print, bolt.offcuts + bolt.scraps, lacked_by(bolt.panels, order))
 }
 
 spec fn can_give(print: [Spot], pieces: [Piece], panel: Panel) -> Bool {

@@ -55,6 +55,43 @@ fn Referee.could_give(self, r: Rect, panel: Panel) -> Bool {
   false
 }
 
+// Lists every way to deal the panels into two heaps.
+fn heaps(panels: [Panel]) -> List<(List<Panel>, List<Panel>)> {
+  panel = panels.last() else return [([], [])]
+  var ways = List<(List<Panel>, List<Panel>)>()
+  for (one, other) in heaps(panels[..panels.size - 1]) {
+    ways.push((one + [panel], other))
+    ways.push((one, other + [panel]))
+  }
+
+  ways
+}
+
+// Tries every cut across the rectangle that leaves some of the panels on each side.
+fn Referee.could_give_all(self, r: Rect, panels: [Panel]) -> Bool {
+  if panels.size < 2 { return panels.all(panel => @could_give(r, panel)) }
+  divisions(r)[1..].any(
+    parts => heaps(panels).any(
+      ((one, other)) => not one.is_empty()
+        and not other.is_empty()
+        and @could_give_all(parts[0], one)
+        and @could_give_all(parts[1], other)
+    )
+  )
+}
+
+// Tries every way to share the panels out among the offcuts.
+fn Referee.could_supply(self, offcuts: [Rect], panels: [Panel]) -> Bool {
+  first = offcuts.first() else return panels.is_empty()
+  heaps(panels).any(
+    ((here, elsewhere)) => @could_give_all(first, here) and @could_supply(offcuts[1..], elsewhere)
+  )
+}
+
+fn Referee.could_finish(self, order: Order) -> Bool {
+  @could_supply(@table, @lacks(order).map(need => need.panel))
+}
+
 fn Referee.lacks(self, order: Order) -> List<Need> {
   Panel.all
     .map(panel => Need { tailor: order.tailor, panel })
@@ -62,10 +99,7 @@ fn Referee.lacks(self, order: Order) -> List<Need> {
 }
 
 fn Referee.wanted(self) -> List<Need> {
-  @deal.orders
-    .map(order => @lacks(order))
-    .filter(needs => needs.all(need => @table.any(r => @could_give(r, need.panel))))
-    .join([])
+  @deal.orders.filter(order => @could_finish(order)).flat_map(order => @lacks(order))
 }
 
 fn Referee.fees(self, tailor: Tailor) -> Int {
@@ -171,9 +205,8 @@ fn Rect.size(self) -> Text { "{@right - @left}x{@bottom - @top}" }
 type Standing = open | sewn | lost
 
 fn Referee.standing(self, order: Order) -> Standing {
-  lacking = @lacks(order)
-  if lacking.is_empty() { return :sewn }
-  if lacking.all(need => @table.any(r => @could_give(r, need.panel))) { :open } else { :lost }
+  if @lacks(order).is_empty() { return :sewn }
+  if @could_finish(order) { :open } else { :lost }
 }
 
 // What the report of a turn should say, apart from its lines about the scraps.
