@@ -23,3 +23,48 @@ spec fn is_place(print: [Spot], pieces: [Piece], panel: Panel, place: Piece) -> 
 spec fn share_a_square(a: Piece, b: Piece) -> Bool {
   any x: Int, y: Int { a.covers(x, y) and b.covers(x, y) }
 }
+
+// No garment has more panels than this. It matters, because a straight cut can always part three
+// rectangles, so any layout of three can really be cut out. Four could lock like a pinwheel.
+pub const most_panels = 3
+
+// Tries each place for one panel with each place for the next. That's quick, because where there
+// are many places, one of the first will do.
+pub fn can_lay_out(print: [Spot], pieces: [Piece], panels: [Panel]) -> Bool {
+  proved require panels.size <= most_panels
+
+  claim result == can_supply(print, pieces, panels)
+
+  if panels.is_empty() { return true }
+  any_place(print, pieces, panels[0], a => {
+    panels.size == 1 or any_place(print, pieces, panels[1], b => {
+      are_apart(a, b)
+        and (panels.size == 2
+          or any_place(print, pieces, panels[2], c => are_apart(a, c) and are_apart(b, c)))
+    })
+  })
+}
+
+// Goes through the places that would do for the panel, until one of them is accepted.
+fn any_place(print: [Spot], pieces: [Piece], panel: Panel, accepts: fn(Piece) -> Bool) -> Bool {
+  shape = panel.shape
+  for piece in pieces {
+    if fitting.cuts_needed(print, piece, shape) is none { continue }
+    for (width, height) in [(shape.long, shape.short), (shape.short, shape.long)] {
+      for x in piece.x..=piece.x + piece.width - width {
+        for y in piece.y..=piece.y + piece.height - height {
+          place = Piece { x, y, width, height }
+          if fitting.fits(print, place, shape) and accepts(place) { return true }
+        }
+      }
+    }
+  }
+
+  false
+}
+
+fn are_apart(a: Piece, b: Piece) -> Bool {
+  claim result == not share_a_square(a, b)
+
+  a.x + a.width <= b.x or b.x + b.width <= a.x or a.y + a.height <= b.y or b.y + b.height <= a.y
+}
