@@ -1,19 +1,5 @@
 # Notes
 
-## Open questions
-- **Should an order be lost once its panels can't all be cut together?** Today each panel is judged
-  alone, so an order stays open while its panels all depend on the same cloth. It's then valued as
-  if it could be finished, by Ama too, and a part that fits it has to be taken. No fee is paid
-  wrongly. About 4 in 10 duels of mostly random play have such an order, and about 1 in 12 go on
-  when no order can be finished.
-
-  To see one, play `--seed 1261` with `a l 3`, `b l 1`, `c l 5`, `a l 7`, `b t 1`, `b t 3`, `c t 3`,
-  `b l 4`, `c t 1`, `b l 4` and `a l 4`. The shirt lacks a 4x3 and two 2x3s, and only one 4x3 offcut
-  can give any of them, yet that offcut reads `6.4 shirt, fits now`.
-
-  The alternative is to close such an order at once. That would change Ama's play, sweep cloth up
-  sooner and end some duels earlier, and her search would be slower.
-
 ## Rules that must always hold
 1. Every cut runs straight from one edge of a piece to the opposite edge.
 2. No cloth appears or vanishes: the table, the panels and the scraps always make up the bolt.
@@ -30,6 +16,10 @@
 12. A panel of an order is taken at most once, and the held, wanted and lost panels make up the two
     books.
 13. A lost order is closed, useless cloth is swept up, and an unfinished duel always has a move.
+14. An order is never shown as open, or given a value, when the table can't supply all the panels
+    that it lacks.
+15. An order that could still be finished is never closed, and cloth that could give it a panel is
+    never thrown away.
 
 ## Other rules
 - The rival is always the computer. There's no game for two people.
@@ -40,8 +30,10 @@
 - A plain panel may have motifs anywhere on it, and a centered motif may have others around it.
 - A turn takes at most one panel, even if both parts of the cut fit. The other stays on the table.
 - A tailor can't pass, and may cut any offcut, even one that only the other tailor can use.
-- An order is lost once any one panel that it lacks can't be cut from the table. It then takes no
-  more panels, and those that it has aren't returned or used for another garment.
+- A lost order takes no more panels, and those that it has aren't returned or used for another
+  garment. However it was lost, the report says "not enough cloth is left for it".
+- Ama, at every level, and the hints look ahead by the same rule for lost orders as the duel does.
+- The master's slowest reply, on a crowded table, should stay within about 2.4 seconds.
 - Offcuts are lettered afresh each turn, so a letter can change when another piece leaves the table.
 - A cut that leaves a choice isn't made until the player chooses, and another cut replaces it.
   After a question or a line that's refused, the same list is still waiting.

@@ -37,8 +37,11 @@ Sizes are width by height, and the grain runs from left to right. In an order bo
 | `4x2:B` | is at most one cut away, in offcut B |
 
 Each offcut is valued for both books: the fee of the best order that it could serve, reduced for
-every panel and cut that the order still needs. It's an estimate, and Ama plays by it. Each panel is
-judged alone, so an order can be open, and have a value, when there isn't cloth for all of them.
+every panel and cut that the order still needs. It's an estimate, and Ama plays by it.
+
+An order is lost as soon as the panels that it lacks can't all be cut from the table together, each
+from cloth of its own. A 4x4 can give two `2x4↕`, but a 3x6 can't. Each order is judged alone, so
+two open orders may be counting on the same cloth.
 
 A tip: a strip that's one cut from a panel will be spoiled or taken before you get back to it. Look
 for a cut that leaves you two such chances, and leaves her none.

@@ -358,7 +358,7 @@ fn tidy_up(edit bolt: Bolt, edit wanted: List<Need>, deal: Deal) {
 
   claim every piece in bolt.offcuts { is_useful(deal.print, piece, wanted) }
 
-  close_lost_orders(edit wanted, deal.print, bolt.offcuts)
+  close_lost_orders(edit wanted, deal, bolt.offcuts)
   prove every need in wanted { not is_lost(deal.print, bolt, need.order()) }
   prove every need in old wanted { wanted.has(need) or is_lost(deal.print, bolt, need.order()) }
   sweep_scraps(edit bolt, deal.print, wanted)
@@ -373,17 +373,29 @@ fn tidy_up(edit bolt: Bolt, edit wanted: List<Need>, deal: Deal) {
   }
 }
 
-// An order is lost once a panel that it lacks can't be cut from anything on the table.
-fn close_lost_orders(edit wanted: List<Need>, print: [Spot], offcuts: [Piece]) {
+// An order is lost once the panels that it lacks can't all be cut from the table together.
+fn close_lost_orders(edit wanted: List<Need>, deal: Deal, offcuts: [Piece]) {
   claim every need: Need {
     wanted.has(need)
-      == ((old wanted).has(need) and every lacking in old wanted {
-        if lacking.order() == need.order() { can_give(print, offcuts, lacking.panel) }
-      })
+      == ((old wanted).has(need)
+        and can_supply(deal.print, offcuts, listed_for(old wanted, need.order())))
   }
 
-  out_of_reach = wanted.filter(need => not offcuts.any(piece => could_serve(print, piece, need)))
-  wanted.retain(need => out_of_reach.all(lacking => lacking.order() != need.order()))
+  lost = deal.orders.filter(order => not can_finish(deal.print, offcuts, wanted, order))
+  wanted.retain(need => not lost.has(need.order()))
+}
+
+spec fn listed_for(wanted: [Need], order: Order) -> [Panel] {
+  Panel.all.filter(
+    panel => panel.garment == order.garment and wanted.has(Need { tailor: order.tailor, panel })
+  )
+}
+
+fn can_finish(print: [Spot], offcuts: [Piece], wanted: [Need], order: Order) -> Bool {
+  lacking = Panel.all.filter(
+    panel => panel.garment == order.garment and wanted.has(Need { tailor: order.tailor, panel })
+  )
+  layout.can_lay_out(print, offcuts, lacking)
 }
 
 // Useless pieces leave the table, so that nobody can stall by snipping at them.

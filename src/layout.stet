@@ -1,6 +1,6 @@
 // Whether several panels can be cut from the table together, each from cloth of its own.
 import ./cloth { Piece }
-import ./fitting { Spot, is_within, matches }
+import ./fitting { Motif, Shape, Span, Spot, is_within, matches }
 import ./orders { Panel }
 
 // There's a way to lay out all of these panels on these pieces at once.
@@ -47,14 +47,37 @@ pub fn can_lay_out(print: [Spot], pieces: [Piece], panels: [Panel]) -> Bool {
 
 // Goes through the places that would do for the panel, until one of them is accepted.
 fn any_place(print: [Spot], pieces: [Piece], panel: Panel, accepts: fn(Piece) -> Bool) -> Bool {
-  shape = panel.shape
+  Shape { long, short, grain, motif } = panel.shape
+  (grain != :across and any_place_lying(print, pieces, long, short, motif, accepts))
+    or (grain != :along and any_place_lying(print, pieces, short, long, motif, accepts))
+}
+
+// Like `any_place`, for a panel that lies one given way.
+fn any_place_lying(
+  print: [Spot],
+  pieces: [Piece],
+  width: Span,
+  height: Span,
+  motif: Motif?,
+  accepts: fn(Piece) -> Bool,
+) -> Bool {
   for piece in pieces {
-    if fitting.cuts_needed(print, piece, shape) is none { continue }
-    for (width, height) in [(shape.long, shape.short), (shape.short, shape.long)] {
-      for x in piece.x..=piece.x + piece.width - width {
-        for y in piece.y..=piece.y + piece.height - height {
-          place = Piece { x, y, width, height }
-          if fitting.fits(print, place, shape) and accepts(place) { return true }
+    last_x = piece.x + piece.width - width
+    last_y = piece.y + piece.height - height
+    if last_x < piece.x or last_y < piece.y { continue }
+
+    if motif is none {
+      for x in piece.x..last_x + 1 {
+        for y in piece.y..last_y + 1 {
+          if accepts(Piece { x, y, width, height }) { return true }
+        }
+      }
+    } else {
+      for spot in print {
+        (x, y) = (spot.x - width / 2, spot.y - height / 2)
+        is_inside = piece.x <= x <= last_x and piece.y <= y <= last_y
+        if motif == spot.motif and is_inside and accepts(Piece { x, y, width, height }) {
+          return true
         }
       }
     }

@@ -347,11 +347,18 @@ test "a question is answered for this table, the offcut that I named and the riv
 }
 
 test "a turn that sweeps up 19 offcuts is told within 80 columns" {
-  var sitting = start(50, :apprentice, :player).0
-  for line in "a r 1,c l 1,c l 1,g l 1,a r 4,j l 1,b b 4,g l 1,a l 1,i l 1".split(',') {
-    _ = sitting.respond(line)
+  // Both tailors' cuts are given, so that the table doesn't depend on how Ama plays.
+  cuts = """
+    a r 1,a r 3,c l 1,a r 1,c l 1,a r 3,g l 1,a b 2,a r 4,j r 1
+    j l 1,a r 1,b b 4,a b 3,g l 1,o r 2,a l 1,a b 1,i l 1,h r 3
+    """
+  var state = Game(orders.deal(50), :player)
+  for line in cuts.split_in(ascii_set(",\n")) {
+    some(:cut(name, cut)) = commands.parse(line) else panic("not a cut")
+    state.play(state.moves_for(name[0] - 'A', cut).last() else panic("no move"))
   }
 
+  var sitting = Session { state, skill: :apprentice, rng: random.new(0) }
   expect sitting.respond("h t 1").last_items(4).join("\n") == """
       To the scrap basket: 7x1, 1x7, 4x1, 1x4, 2x3, 1x9, 1x4, 1x7, 1x7, 1x7, 1x7,
       7x1, 1x9, 1x9, 1x9, 1x9, 1x9, 1x9, 1x5.
