@@ -139,7 +139,7 @@ fn cuts_for(print: [Spot], piece: Piece, width: Span, height: Span, motif: Motif
 }
 
 // The piece has just this width and height, and any motif is on its middle square.
-spec fn lies_as(print: [Spot], piece: Piece, width: Int, height: Int, motif: Motif?) -> Bool {
+pub spec fn lies_as(print: [Spot], piece: Piece, width: Int, height: Int, motif: Motif?) -> Bool {
   piece.width == width
     and piece.height == height
     and (motif is none or any spot in print {

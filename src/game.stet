@@ -4,7 +4,7 @@ part game_proofs
 import ./bolt { Bolt, Taken, pieces_of }
 import ./cloth { Cut, Piece }
 import ./fitting { CutCount, Spot, holds, is_within, matches }
-import ./layout { can_supply }
+import ./layout { can_lay_out, can_supply }
 import ./orders { Deal, Garment, Need, Order, Panel, Tailor }
 
 // A piece, and the panel that it's taken as.
@@ -61,6 +61,7 @@ spec fn is_held(panels: [Taken], need: Need) -> Bool {
 }
 
 spec fn lacked_by(panels: [Taken], order: Order) -> [Panel] {
+  opaque
   Panel.all.filter(
     panel => panel.garment == order.garment
       and not is_held(panels, Need { tailor: order.tailor, panel })
@@ -70,6 +71,7 @@ spec fn lacked_by(panels: [Taken], order: Order) -> [Panel] {
 // The loose cloth can't supply all the panels that the order lacks. The scraps count too, so an
 // order can only be lost by a cut or a take, and never because its cloth was thrown away.
 spec fn is_lost(print: [Spot], bolt: Bolt, order: Order) -> Bool {
+  opaque
   not can_supply(print, bolt.offcuts + bolt.scraps, lacked_by(bolt.panels, order))
 }
 
@@ -352,50 +354,46 @@ fn tidy_up(edit bolt: Bolt, edit wanted: List<Need>, deal: Deal) {
   claim every need: Need { wanted.has(need) == is_wanted(deal, bolt, need) }
 
   claim every need in wanted {
-    can_give(deal.print, bolt.offcuts, need.panel)
+    can_supply(deal.print, bolt.offcuts, lacked_by(bolt.panels, need.order()))
+      and can_give(deal.print, bolt.offcuts, need.panel)
       and not can_give(deal.print, bolt.scraps, need.panel)
   }
 
   claim every piece in bolt.offcuts { is_useful(deal.print, piece, wanted) }
 
-  close_lost_orders(edit wanted, deal, bolt.offcuts)
-  prove every need in wanted { not is_lost(deal.print, bolt, need.order()) }
-  prove every need in old wanted { wanted.has(need) or is_lost(deal.print, bolt, need.order()) }
+  close_lost_orders(edit wanted, deal, bolt)
   sweep_scraps(edit bolt, deal.print, wanted)
-  prove every panel: Panel {
-    (can_give(deal.print, bolt.offcuts, panel) or can_give(deal.print, bolt.scraps, panel))
-      == (can_give(deal.print, old bolt.offcuts, panel)
-        or can_give(deal.print, old bolt.scraps, panel))
-  }
-
-  prove every order: Order {
-    is_lost(deal.print, bolt, order) == is_lost(deal.print, old bolt, order)
-  }
+  proof sweeping_loses_nothing(deal, old bolt, bolt, wanted)
 }
 
 // An order is lost once the panels that it lacks can't all be cut from the table together.
-fn close_lost_orders(edit wanted: List<Need>, deal: Deal, offcuts: [Piece]) {
-  claim every need: Need {
-    wanted.has(need)
-      == ((old wanted).has(need)
-        and can_supply(deal.print, offcuts, listed_for(old wanted, need.order())))
+fn close_lost_orders(edit wanted: List<Need>, deal: Deal, bolt: Bolt) {
+  proved require lists_whole_orders(deal, bolt, wanted)
+  proved require every need in wanted { not can_give(deal.print, bolt.scraps, need.panel) }
+
+  claim every need: Need { wanted.has(need) == is_wanted(deal, bolt, need) }
+  claim every need in wanted { (old wanted).has(need) }
+
+  prove every need in wanted {
+    can_lay_out(deal.print, bolt.offcuts, panels_for(wanted, need.order()))
+      == not is_lost(deal.print, bolt, need.order())
+  } by {
+    prove panels_for(wanted, need.order()) == lacked_by(bolt.panels, need.order())
+    scraps_are_no_help(deal.print, bolt, lacked_by(bolt.panels, need.order()))
   }
 
-  lost = deal.orders.filter(order => not can_finish(deal.print, offcuts, wanted, order))
+  lost = deal.orders.filter(
+    order => not can_lay_out(deal.print, bolt.offcuts, panels_for(wanted, order))
+  )
   wanted.retain(need => not lost.has(need.order()))
 }
 
-spec fn listed_for(wanted: [Need], order: Order) -> [Panel] {
+fn panels_for(wanted: [Need], order: Order) -> List<Panel> {
+  claim result.size <= layout.most_panels
+
   Panel.all.filter(
     panel => panel.garment == order.garment and wanted.has(Need { tailor: order.tailor, panel })
   )
-}
-
-fn can_finish(print: [Spot], offcuts: [Piece], wanted: [Need], order: Order) -> Bool {
-  lacking = Panel.all.filter(
-    panel => panel.garment == order.garment and wanted.has(Need { tailor: order.tailor, panel })
-  )
-  layout.can_lay_out(print, offcuts, lacking)
 }
 
 // Useless pieces leave the table, so that nobody can stall by snipping at them.

@@ -1,10 +1,13 @@
 // Whether several panels can be cut from the table together, each from cloth of its own.
+part layout_proofs
+
 import ./cloth { Piece }
-import ./fitting { Motif, Shape, Span, Spot, is_within, matches }
+import ./fitting { Motif, Shape, Span, Spot, holds, is_within, lies_as, matches }
 import ./orders { Panel }
 
 // There's a way to lay out all of these panels on these pieces at once.
 pub spec fn can_supply(print: [Spot], pieces: [Piece], panels: [Panel]) -> Bool {
+  opaque
   any places: List<Piece> { is_layout(print, pieces, panels, places) }
 }
 
@@ -17,7 +20,11 @@ spec fn is_layout(print: [Spot], pieces: [Piece], panels: [Panel], places: [Piec
 }
 
 spec fn is_place(print: [Spot], pieces: [Piece], panel: Panel, place: Piece) -> Bool {
-  matches(print, place, panel.shape) and any piece in pieces { is_within(place, piece) }
+  matches(print, place, panel.shape) and is_on(pieces, place)
+}
+
+pub spec fn is_on(pieces: [Piece], place: Piece) -> Bool {
+  any piece in pieces { is_within(place, piece) }
 }
 
 spec fn share_a_square(a: Piece, b: Piece) -> Bool {
@@ -35,18 +42,25 @@ pub fn can_lay_out(print: [Spot], pieces: [Piece], panels: [Panel]) -> Bool {
 
   claim result == can_supply(print, pieces, panels)
 
-  if panels.is_empty() { return true }
-  any_place(print, pieces, panels[0], a => {
-    panels.size == 1 or any_place(print, pieces, panels[1], b => {
-      are_apart(a, b)
-        and (panels.size == 2
-          or any_place(print, pieces, panels[2], c => are_apart(a, c) and are_apart(b, c)))
+  proof place_by_place(print, pieces, panels)
+  match panels {
+    [] => true
+    [first] => any_place(print, pieces, first, _ => true)
+    [first, second] =>
+      any_place(print, pieces, first, a => any_place(print, pieces, second, b => are_apart(a, b)))
+    [first, second, third, ..] => any_place(print, pieces, first, a => {
+      any_place(print, pieces, second, b => {
+        are_apart(a, b)
+          and any_place(print, pieces, third, c => are_apart(a, c) and are_apart(b, c))
+      })
     })
-  })
+  }
 }
 
 // Goes through the places that would do for the panel, until one of them is accepted.
 fn any_place(print: [Spot], pieces: [Piece], panel: Panel, accepts: fn(Piece) -> Bool) -> Bool {
+  claim result == any place: Piece { is_place(print, pieces, panel, place) and accepts(place) }
+
   Shape { long, short, grain, motif } = panel.shape
   (grain != :across and any_place_lying(print, pieces, long, short, motif, accepts))
     or (grain != :along and any_place_lying(print, pieces, short, long, motif, accepts))
@@ -61,19 +75,52 @@ fn any_place_lying(
   motif: Motif?,
   accepts: fn(Piece) -> Bool,
 ) -> Bool {
-  for piece in pieces {
+  claim result == any place: Piece {
+    lies_as(print, place, width, height, motif) and is_on(pieces, place) and accepts(place)
+  }
+
+  for at, piece in pieces {
+    invariant every place: Piece {
+      if lies_as(print, place, width, height, motif) and is_on(pieces[..at], place) {
+        not accepts(place)
+      }
+    }
+
     last_x = piece.x + piece.width - width
     last_y = piece.y + piece.height - height
     if last_x < piece.x or last_y < piece.y { continue }
 
     if motif is none {
       for x in piece.x..last_x + 1 {
+        invariant every place: Piece {
+          if lies_as(print, place, width, height, motif)
+              and is_within(place, piece)
+              and place.x < x {
+            not accepts(place)
+          }
+        }
+
         for y in piece.y..last_y + 1 {
+          invariant every place: Piece {
+            if lies_as(print, place, width, height, motif)
+                and is_within(place, piece)
+                and place.x == x
+                and place.y < y {
+              not accepts(place)
+            }
+          }
+
           if accepts(Piece { x, y, width, height }) { return true }
         }
       }
     } else {
-      for spot in print {
+      for seen, spot in print {
+        invariant every place: Piece {
+          if lies_as(print[..seen], place, width, height, motif) and is_within(place, piece) {
+            not accepts(place)
+          }
+        }
+
         (x, y) = (spot.x - width / 2, spot.y - height / 2)
         is_inside = piece.x <= x <= last_x and piece.y <= y <= last_y
         if motif == spot.motif and is_inside and accepts(Piece { x, y, width, height }) {
@@ -88,6 +135,9 @@ fn any_place_lying(
 
 fn are_apart(a: Piece, b: Piece) -> Bool {
   claim result == not share_a_square(a, b)
+
+  // If they share any square, they share this one.
+  proof is_shared(a, b, max(a.x, b.x), max(a.y, b.y))
 
   a.x + a.width <= b.x or b.x + b.width <= a.x or a.y + a.height <= b.y or b.y + b.height <= a.y
 }
