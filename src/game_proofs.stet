@@ -36,8 +36,6 @@ proof fn books_stay_whole(deal: Deal, before: Bolt, listed: [Need], after: Bolt,
   prove every order: Order {
     if is_lost(deal.print, before, order) { is_lost(deal.print, after, order) }
   } by {
-    prove every need in listed { need.order() != order }
-    prove every taken in after.panels { before.panels.has(taken) or taken.need.order() != order }
     stays_lost(deal.print, before, after, order)
   }
 }
@@ -78,9 +76,6 @@ proof fn scraps_are_no_help(print: [Spot], bolt: Bolt, panels: [Panel]) {
 
   claim can_supply(print, bolt.offcuts + bolt.scraps, panels)
     == can_supply(print, bolt.offcuts, panels)
-
-  layout.layout_carries_over(print, bolt.offcuts + bolt.scraps, bolt.offcuts, panels)
-  layout.layout_carries_over(print, bolt.offcuts, bolt.offcuts + bolt.scraps, panels)
 }
 
 // Moving useless offcuts to the scraps loses no order, and leaves each open one its cloth.

@@ -47,10 +47,6 @@ pub proof fn layout_carries_over(print: [Spot], from: [Piece], to: [Piece], pane
   }
 
   claim if can_supply(print, from, panels) { can_supply(print, to, panels) }
-
-  prove every places: List<Piece> {
-    if is_layout(print, from, panels, places) { is_layout(print, to, panels, places) }
-  }
 }
 
 // Of three places that don't overlap, one straight cut parts one from the other two.
