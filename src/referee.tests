@@ -4,7 +4,8 @@ import random
 import ./cloth { Cut }
 import ./game { Game }
 import ./helpers { random_move }
-import ./orders { Deal, Need, Order, Panel, Tailor }
+import ./layout
+import ./orders { Deal, Garment, Need, Order, Panel, Tailor }
 import ./picture { label }
 import ./report
 
@@ -198,6 +199,19 @@ test "a whole duel goes as the referee says" (seed: Int, first: Tailor) {
   }
 
   expect state.is_over()
+}
+
+// Random duels seldom leave a whole garment to one tight offcut, so this tries every small one.
+test "an offcut has a layout for a garment just when straight cuts can free its panels" {
+  panels = each(Garment.all).panels()
+  referee = Referee { deal: orders.deal(1), turn: :player }
+  for width in 1..=10 {
+    for height in 1..=9 {
+      piece = cloth.Piece { x: 0, y: 0, width, height }
+      expect layout.can_lay_out(referee.deal.print, [piece], panels)
+        == referee.could_give_all(rect(piece), panels)
+    }
+  }
 }
 
 fn Rect.size(self) -> Text { "{@right - @left}x{@bottom - @top}" }

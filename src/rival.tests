@@ -71,3 +71,17 @@ test "a journeyman beats an apprentice in most duels, and both finish garments" 
 
   expect wins > 10 and apprentice_fees > 20 * 15
 }
+
+test "spoils a skirt by leaving room for just one of its panels" {
+  var state = duel([:skirt], [])
+  snip(edit state, 0, :left, 3)
+  snip(edit state, 1, :top, 1)
+  snip(edit state, 0, :left, 1)
+  snip(edit state, 0, :top, 3)
+  snip(edit state, 0, :top, 3)
+  expect state.bolt.offcuts.map(piece => piece.size_text()) == ["3x8"]
+
+  // Any cut across a 3x8 leaves one 2x4, but only some leave two.
+  reply(edit state, each(Skill.all))
+  expect state.is_over() and state.earned(:player) == 0
+}
