@@ -12,6 +12,10 @@ pub table Skill | turns_ahead: Int {
 // This is beyond any lead, and unlike the ends of Int, it can be negated.
 const unbounded = 1_000_000_000
 
+// The latest move to do well, for each number of turns that the search has left. These only change
+// the order in which later turns are tried, and never which move is chosen.
+type Killers = Map<Int, Move>
+
 // Returns the best move for the tailor on turn. `rng` decides among moves that are equally good.
 pub fn choose(state: Game, skill: Skill, edit rng: random.Rng) -> Move {
   require not state.is_over()
@@ -22,9 +26,10 @@ pub fn choose(state: Game, skill: Skill, edit rng: random.Rng) -> Move {
   var moves = state.moves()
   rng.shuffle(edit moves)
 
-  var best: Move? = none, best_lead = -unbounded
-  for (move, next) in likeliest_first(state, moves) {
-    lead = -lead_after(next, skill.turns_ahead - 1, -unbounded, -best_lead)
+  var best: Move? = none, best_lead = -unbounded, killers = Killers()
+  for move in likeliest_first(state, moves) {
+    next = after(copy state, move)
+    lead = -lead_after(next, skill.turns_ahead - 1, -unbounded, -best_lead, edit killers)
     if lead > best_lead {
       best = move
       best_lead = lead
@@ -36,7 +41,7 @@ pub fn choose(state: Game, skill: Skill, edit rng: random.Rng) -> Move {
 
 // Returns how far the tailor on turn will be ahead after this many turns, if both play well.
 // This is an alpha-beta search: an answer at or beyond `floor` or `ceiling` is only a bound.
-fn lead_after(state: Game, turns: Int, floor: Int, ceiling: Int) -> Int {
+fn lead_after(state: Game, turns: Int, floor: Int, ceiling: Int, edit killers: Killers) -> Int {
   proved require turns >= 0
   decreases turns
 
@@ -44,18 +49,23 @@ fn lead_after(state: Game, turns: Int, floor: Int, ceiling: Int) -> Int {
 
   if turns == 0 or state.is_over() { return lead(state) }
 
-  var best = floor
-  if turns == 1 {
-    // Sorting these would value them all, so it could save nothing.
-    for move in state.moves() {
-      best = max(best, -lead(after(copy state, move)))
-      if best >= ceiling { break }
-    }
-  } else {
-    for (_, next) in likeliest_first(state, state.moves()) {
-      best = max(best, -lead_after(next, turns - 1, -ceiling, -best))
-      if best >= ceiling { break }
-    }
+  var best = floor, moves = state.moves()
+
+  // A move that did well in one position often does well in the next, and may spare us the rest.
+  if killers.get(turns) is some(killer) and moves.find(killer) is some(at) {
+    next = after(copy state, moves.remove(at))
+    best = max(best, -lead_after(next, turns - 1, -ceiling, -best, edit killers))
+    if best >= ceiling { return best }
+  }
+
+  // Sorting the last turn's moves would value them all, so it could save nothing.
+  if turns > 1 { moves = likeliest_first(state, moves) }
+  for move in moves {
+    reached = -lead_after(after(copy state, move), turns - 1, -ceiling, -best, edit killers)
+    if reached <= best { continue }
+    best = reached
+    killers[turns] = move
+    if best >= ceiling { break }
   }
 
   best
@@ -65,17 +75,13 @@ fn lead(state: Game) -> Int {
   book_worth(state, state.turn) - book_worth(state, state.turn.other())
 }
 
-// Pairs each move with what it leads to. Trying the good ones first lets the search skip more.
-fn likeliest_first(state: Game, moves: [Move]) -> List<(Move, Game)> {
-  claim every pair in result { moves.has(pair.0) }
+// Trying the good moves first lets the search skip more.
+fn likeliest_first(state: Game, moves: [Move]) -> List<Move> {
+  claim every move in result { moves.has(move) }
 
-  var scored = moves.map(move => {
-    next = after(copy state, move)
-    (lead(next), move, next)
-  })
-
+  var scored = moves.map(move => (lead(after(copy state, move)), move))
   scored.sort_by(entry => entry.0)
-  scored.map(((_, move, next)) => (move, next))
+  scored.map(entry => entry.1)
 }
 
 fn after(take state: Game, move: Move) -> Game {
