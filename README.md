@@ -62,8 +62,11 @@ These hold for every deal and every run of play.
 - Every panel that's taken is for an order in that tailor's book, and matches its size, grain and
   motif. No panel of an order is taken twice.
 - Each panel in the two books is just one of held, wanted, or lacking from a lost order. An order is
-  closed as lost exactly when a panel that it lacks can't be cut from the table, and throwing cloth
-  away is never the cause.
+  closed as lost exactly when the panels that it lacks can't all be laid out on the offcuts at once,
+  each with its size, grain and motif and with no square shared. Throwing cloth away is never the
+  cause. That a lost order is printed as `lost`, and given no value, is only tested.
+- No order lacks more than three panels, and a straight cut can always part one of three from the
+  other two. That every layout can therefore be cut out in full is only tested.
 - A tailor's earnings are the fees of the garments whose panels they all hold, each counted once.
 - The verdict names whoever has earned more, or a draw, with the right fees. That it's printed when
   the duel ends is only tested.
@@ -92,7 +95,8 @@ These hold for every deal and every run of play.
 
 - A slow, separate referee follows whole random duels. After each turn it checks the moves that Ama
   has to choose from, the table, and the turn's report, both order books and each offcut's values as
-  they're printed. At the end it checks the verdict.
+  they're printed. At the end it checks the verdict. It decides which orders are lost by trying
+  straight cuts, which is also compared with the layouts for each garment on offcuts up to 10x9.
 - The picture of every position in random duels is compared with a second way to draw it.
 - Whole duels are typed in, to check that each round prints the new table, both tailors' turns, and
   the prompt or the verdict, and that Ama plays at the level that was chosen. The answers to `look`,
