@@ -1,6 +1,9 @@
 # Notes
 
 ## Rules that must always hold
+The rules about cloth, fees and coming to an end speak of the moves that stand: those that I haven't
+taken back, and Ama's replies to them.
+
 1. Every cut runs straight from one edge of a piece to the opposite edge.
 2. No cloth appears or vanishes: the table, the panels and the scraps always make up the bolt.
 3. A panel counts only if its size, grain and motif match the order.
@@ -20,6 +23,10 @@
     that it lacks.
 15. An order that could still be finished is never closed, and cloth that could give it a panel is
     never thrown away.
+16. A duel runs exactly as if I'd typed only the moves that stand, apart from the count of those that
+    I took back.
+17. What `try` says is true of that move, and misses none of Ama's chances.
+18. `cuts` misses no panel that I could take, and each line gets me the piece that it names.
 
 ## Other rules
 - The rival is always the computer. There's no game for two people.
@@ -36,15 +43,30 @@
 - The master's slowest reply, on a crowded table, should stay within about 2.4 seconds.
 - Offcuts are lettered afresh each turn, so a letter can change when another piece leaves the table.
 - A cut that leaves a choice isn't made until the player chooses, and another cut replaces it.
-  After a question or a line that's refused, the same list is still waiting.
+  After a question, `cuts`, `try` or a line that's refused, the same list is still waiting.
 - When a cut makes two parts of the same size, each choice names its half before the size: `left`,
   `right`, `top` or `bottom`, as it lies in the picture. So does a hint that takes a panel by such a
-  cut, even if no list would follow. Other parts, an offcut that's picked up, and the reports "You
-  take" and "Ama takes" give only the size.
+  cut, even if no list would follow, and so do `cuts` and "You would take". Other parts, an offcut
+  that's picked up, and the reports "You take" and "Ama takes" give only the size.
 - Choices for the part on the side that the player typed come first.
 - A cut may leave out the word `cut` only if it then starts with one or two letters, as a label has.
   So `cut left 3` isn't a command, and gets an example of one.
 - A mistyped or impossible command doesn't use up the turn, and a hint doesn't change Ama's play.
+- `cuts` names a cut from the side where its panel lies, and twin panels share a line. It sorts by
+  highest fee, then the panel's place in its order, then offcut, then left, right, top, bottom.
+- `try` takes any move as I'd type it, or a waiting choice's number, and refuses it in the same words.
+  Anything else after `try`, or nothing, isn't a command.
+- `try` gives the parts of a cut, the named side's first. Then, for each choice in the list's order,
+  it gives what I'd take, the orders that would close, and Ama's chances or the duel's last score.
+- Ama's chances are the garments that she could take a panel for in her next turn, whether or not she
+  would, highest fee first. One that lacks only that panel is on the `finish` line alone.
+- While a list is waiting, `undo` only drops it. It says "You put that cut aside.", even if the list
+  came from a pick-up.
+- `undo` goes back as far as my first turn, so Ama's opening cut under `--second` stays.
+- A finished duel ends the program, so its last move can't be taken back. The count of moves that I
+  took back comes just above its last line, unless it's 0. Dropped lists and refusals don't count,
+  and a duel that's left unfinished prints no count.
+- `cuts`, `try` and `undo` answer at once, even against the master.
 - A list of scraps that would pass 80 columns goes on to the next line, with the same indent.
 - Quitting, or the end of the input, leaves the duel with no winner and exit code 0. Nothing is saved.
 - A bad option exits with 2, input that can't be read with 1, and output that can't be written with
