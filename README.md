@@ -21,6 +21,7 @@ UTF-8 and 80 columns.
 | `take B` | pick up an offcut that fits as it lies, in place of a cut |
 | `1`, `2` … | choose, when a cut gives you more than one panel to take |
 | `value B` | list all that an offcut could give to each order book |
+| `cuts` | list every move that would give you a panel now |
 | `hint` | see what Ama would do in your place |
 | `look`, `help`, `quit` | show the table, show the rules, or leave |
 

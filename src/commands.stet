@@ -7,6 +7,7 @@ pub type Command =
   | pick_up(label: Text)
   | value(label: Text)
   | choose(Int)
+  | cuts
   | hint
   | look
   | help
@@ -18,6 +19,7 @@ pub const summary = """
     cut A left 3   cut a strip 3 deep off offcut A's left, right, top or bottom
     take B         pick up an offcut that fits as it lies, in place of a cut
     value B        list all that an offcut could give to each order book
+    cuts           list the moves that would give you a panel now
     hint           ask what Ama would do in your place
     look           show the table again
     help, quit
@@ -32,6 +34,7 @@ pub fn parse(line: Str) -> Command? {
   lowered = line.lower_ascii()
   match lowered.words().list() {
     [] => :blank
+    ["cuts"] => :cuts
     ["hint"] => :hint
     ["look"] => :look
     ["help"] | ["?"] => :help

@@ -10,6 +10,7 @@ test "the other commands" {
   expect parse("take aa") == :pick_up("AA")
   expect parse("value c") == :value("C")
   expect parse("2") == :choose(2)
+  expect parse("cuts") == :cuts
   expect parse("hint") == :hint and parse("look") == :look and parse("quit") == :quit
   expect parse(each("help", "?")) == :help
   expect parse(each("", "  ")) == :blank
@@ -21,6 +22,7 @@ test "anything else isn't a command" {
     "take",
     "take 1",
     "take é",
+    "cuts A",
     "cut A left",
     "cut A up 3",
     "cut A left 1.5",
@@ -42,6 +44,7 @@ fn first_word(command: Command) -> Str? {
     :cut(_, _) => "cut"
     :pick_up(_) => "take"
     :value(_) => "value"
+    :cuts => "cuts"
     :hint => "hint"
     :look => "look"
     :help => "help"
@@ -51,7 +54,7 @@ fn first_word(command: Command) -> Str? {
 }
 
 test "a line that begins with a command's word is that command, about the offcut after it" {
-  first = each("cut", "take", "value", "hint", "look", "help", "quit")
+  first = each("cut", "take", "value", "cuts", "hint", "look", "help", "quit")
   words = ["", "a", "b", "ab", "left", "top", "3", "cut", "take"]
   rest = "{each(words)} {each(words)} {each(words)}"
   command = parse("{first} {rest}") else return

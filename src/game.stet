@@ -2,7 +2,7 @@
 part game_proofs
 
 import ./bolt { Bolt, Taken, pieces_of }
-import ./cloth { Cut, Piece }
+import ./cloth { Cut, Piece, Side }
 import ./fitting { CutCount, Spot, holds, is_within, matches }
 import ./layout { can_lay_out, can_supply }
 import ./orders { Deal, Garment, Need, Order, Panel, Tailor }
@@ -263,6 +263,24 @@ pub fn Game.moves(self) -> List<Move> {
   }
 
   moves
+}
+
+// Lists the moves that give the tailor on turn a panel, by offcut and then by side. Each cut is
+// measured from the side where its panel lies.
+pub fn Game.takes(self) -> List<Move> {
+  var takes = List<Move>()
+  for at, piece in @bolt.offcuts {
+    takes += @moves_for(at, none) catch :does_not_fit { [] }
+    for side in Side.all {
+      for depth in 1..piece.extent(side) {
+        cut = Cut { side, depth }
+        (strip, _) = piece.split(cut) else panic("the cut is within the piece")
+        takes += @moves_for(at, cut).filter(move => move.pick?.piece == strip)
+      }
+    }
+  }
+
+  takes
 }
 
 pub fn Game.play(edit self, move: Move) {

@@ -420,3 +420,59 @@ test "each offcut is valued for both books as the referee works it out" (seed: I
     state.play(move)
   }
 }
+
+// Which side of the offcut a part of it lies against, and how deep it is. It's none for the whole.
+fn cut_for(part: Rect, from: Rect) -> Cut? {
+  (width, height) = (part.right - part.left, part.bottom - part.top)
+  if part.right < from.right { return Cut { side: :left, depth: width } }
+  if part.left > from.left { return Cut { side: :right, depth: width } }
+  if part.bottom < from.bottom { return Cut { side: :top, depth: height } }
+  if part.top > from.top { return Cut { side: :bottom, depth: height } }
+  none
+}
+
+// What's taken, in the words of a list of choices.
+fn offer(outcome: Outcome) -> Text {
+  (part, Need { panel, .. }) = outcome.taken else return "nothing"
+  is_half = outcome.parts is [one, other] and one.size() == other.size()
+  half = if is_half and cut_for(part, outcome.from) is some(cut) { "{cut.side.name} " } else { "" }
+  "the {half}{part.size()} as the {panel.title} of the {panel.garment.name}"
+}
+
+// What `cuts` should say.
+fn Referee.listing(self, offcuts: [Rect]) -> List<Text> {
+  var rows = List<((Int, Int, Int, Int), Text)>()
+  for outcome in @outcomes() {
+    (part, Need { panel, .. }) = outcome.taken else continue
+    at = offcuts.find(outcome.from) else panic("it isn't on the table")
+    place = Panel.all.filter(other => other.garment == panel.garment).find(panel) else panic("gone")
+    cut = cut_for(part, outcome.from)
+    side = ["", "left", "right", "top", "bottom"].find(cut?.side.name else "") else panic("no side")
+    rows.push(((-panel.garment.fee, place, at, side), "{typed(at, cut)}, to get {offer(outcome)}."))
+  }
+
+  if rows.is_empty() { return ["No move would give you a panel now."] }
+  rows.sorted().map(row => row.1)
+}
+
+fn typed(at: Size, cut: Cut?) -> Text {
+  Cut { side, depth } = cut else return "take {label(at)}"
+  "cut {label(at)} {side.name} {depth}"
+}
+
+test "cuts lists just the panels that the referee would let me take, in order" (
+  seed: Int,
+  first: Tailor,
+) {
+  deal = orders.deal(seed)
+  var state = Game(deal, first), referee = Referee { deal, turn: first }, rng = random.new(seed)
+  while not state.is_over() {
+    if state.turn is :player {
+      expect report.takes(state) == referee.listing(state.bolt.offcuts.map(piece => rect(piece)))
+    }
+
+    move = random_move(state, edit rng)
+    referee.apply(outcome_of(state, move))
+    state.play(move)
+  }
+}

@@ -1,6 +1,7 @@
 // The words that the player reads about a duel: the order books, the offcuts and each turn.
 import unicode/wrapping
 import ./cloth { Piece, bolt_height, bolt_width }
+import ./commands
 import ./fitting { CutCount, Shape }
 import ./game { Game, Move, Pick }
 import ./orders { Need, Order, Tailor }
@@ -104,6 +105,27 @@ fn appraisal_text(appraisal: Appraisal) -> Text {
 
 fn distance_text(cuts: CutCount) -> Text {
   if cuts == 0 { "fits now" } else { cuts.with_noun("cut", "cuts") }
+}
+
+// Lists the moves that would give the player a panel, with the richest order's first.
+pub fn takes(state: Game) -> List<Text> {
+  var moves = state.takes()
+  if moves.is_empty() { return ["No move would give you a panel now."] }
+
+  // The sort is stable, so each panel's moves stay in order of offcut and side.
+  moves.sort_by(move => {
+    panel = move.pick?.need.panel else panic("a take has a pick")
+    (-panel.garment.fee, Int(panel))
+  })
+
+  moves.map(move => advice(state, move))
+}
+
+// Says what to type for a move, and which panel to get by it.
+pub fn advice(state: Game, move: Move) -> Text {
+  offcut = state.bolt.offcuts[move.at]
+  taking = if move.pick is some(pick) { ", to get {offer_text(pick, offcut)}" } else { "" }
+  "{commands.spell(label(move.at), move.cut)}{taking}."
 }
 
 // Names a pick that's still to be made from this offcut. Two halves have the same size, so it

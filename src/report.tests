@@ -79,7 +79,7 @@ fn played(take state: Game, move: Move) -> Game {
 test "whatever is said of a crowded table, or of any move on it, fits in 80 columns" (seed: Int) {
   var state = Game(orders.deal(seed), :player), rng = random.new(seed)
   while not state.is_over() {
-    var lines = overview(state), moves = state.moves()
+    var lines = overview(state) + takes(state), moves = state.moves()
     for at in 0..state.bolt.offcuts.size { lines += uses(state, at) }
     for move in moves { lines += turn(state, move, played(state, move)) }
     expect lines.filter(line => line.char_count() > 80) == []

@@ -90,6 +90,7 @@ pub fn Session.respond(edit self, line: Str) -> List<Text> {
     :pick_up(name) => @with_offcut(name, none)
     :value(name) => report.uses(@state, @find(name) else return no_such_offcut(name))
     :choose(number) => @choose(number)
+    :cuts => report.takes(@state)
     :hint => [@hint()]
     :look => @show([])
     :help => [rules, "", commands.summary]
@@ -163,9 +164,7 @@ fn Session.choose(edit self, number: Int) -> List<Text> {
 fn Session.hint(self) -> Text {
   var rng = copy @rng
   move = rival.choose(@state, @skill, edit rng)
-  offcut = @state.bolt.offcuts[move.at]
-  taking = if move.pick is some(pick) { ", to get {report.offer_text(pick, offcut)}" } else { "" }
-  "Hint: {commands.spell(label(move.at), move.cut)}{taking}."
+  "Hint: {report.advice(@state, move)}"
 }
 
 fn Session.play_round(edit self, move: Move) -> List<Text> {

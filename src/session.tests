@@ -44,7 +44,7 @@ test "a list of choices is still waiting after a mistake or a question" {
   _ = sitting.respond(
     each("sew it", "cut Q left 1", "b l 5", "take b", "0", "3", "-9223372036854775808")
   )
-  _ = sitting.respond(each("value Q", "value b", "hint", "look", "help"))
+  _ = sitting.respond(each("value Q", "value b", "cuts", "hint", "look", "help"))
   expect is_same(sitting, waiting) and sitting.respond("") == list
   expect sitting.respond("2").has("You take the 5x2 as the left leg of the trousers.")
 }
@@ -147,7 +147,7 @@ test "an offcut that fits can be picked up" {
 test "asking questions doesn't change the duel" (seed: Int) {
   var quiet = start(seed, :apprentice, :player).0
   var curious = copy quiet
-  for line in ["hint", "look", "value a", "help", ""] { _ = curious.respond(line) }
+  for line in ["hint", "look", "cuts", "value a", "help", ""] { _ = curious.respond(line) }
   expect curious.respond("a l 9") == quiet.respond("a l 9")
 }
 
@@ -255,6 +255,20 @@ test "the lines of every list differ, and each names the piece that it gives me"
   }
 }
 
+// Types an advised move, and then its choice if a list comes up. Returns what it said I'd get.
+fn do_as_advised(edit sitting: Session, advice: Str) -> Text {
+  (command, some(offer)) =
+    advice.trim_suffix(".").cut_text(", to get ") else panic("the advice doesn't say what to get")
+  _ = sitting.respond(command)
+  if not sitting.choices.is_empty() {
+    lines = offers(sitting)
+    expect lines.count(line => line == offer) == 1
+    _ = sitting.respond("{(lines.find_where(line => line == offer) else panic("counted")) + 1}")
+  }
+
+  offer
+}
+
 test "doing as a hint says gets me the very piece that Ama would take" (seed: Int) {
   for sitting in turns_of(seed) {
     var rng = copy sitting.rng
@@ -263,15 +277,7 @@ test "doing as a hint says gets me the very piece that Ama would take" (seed: In
 
     var follower = copy sitting
     hint = follower.respond("hint")[0]
-    (command, some(offer)) = hint.trim_prefix("Hint: ").trim_suffix(".").cut_text(", to get ")
-      else panic("the hint doesn't say what to get")
-    _ = follower.respond(command)
-    if not follower.choices.is_empty() {
-      lines = offers(follower)
-      expect lines.count(line => line == offer) == 1
-      _ = follower.respond("{(lines.find_where(line => line == offer) else panic("counted")) + 1}")
-    }
-
+    offer = do_as_advised(edit follower, hint.trim_prefix("Hint: "))
     taken = gained(sitting.state, follower.state)
     expect taken == Taken { piece: pick.piece, need: pick.need }
     expect offer == as_seen(taken, sitting.state.bolt.offcuts[meant.at])
@@ -523,4 +529,54 @@ test "the duel ends in the turn that loses the last open order" {
     The table is bare. Of 162 squares, 90 became panels and 72 scraps.
     Ama wins, 65 to 20.
     """
+}
+
+// Starts a duel against the apprentice, and returns the answer to the last of these lines.
+fn answer_to(seed: Int, lines: Str) -> Text { after_typing(seed, lines).1.join("\n") }
+
+test "cuts says so when no move would give me a panel" {
+  expect answer_to(85, "cuts") == "No move would give you a panel now."
+}
+
+test "cuts names each cut from its panel's side, with the highest fee first" {
+  expect answer_to(85, "a l 4,b t 2,a l 3,cuts") == """
+    take C, to get the 3x3 as the back of the waistcoat.
+    cut D top 3, to get the top 3x3 as the back of the waistcoat.
+    cut D bottom 3, to get the bottom 3x3 as the back of the waistcoat.
+    cut B bottom 1, to get the bottom 3x1 as the collar of the kaftan.
+    cut D left 2, to get the 2x6 as the band of the sash.
+    cut D right 2, to get the 2x6 as the band of the sash.
+    """
+}
+
+test "cuts gives twin panels one line, and is the same while a list is waiting" {
+  expect answer_to(144, each("a l 8,b b 3,cuts", "a l 8,b b 3,d r 2,cuts")) == """
+    take D, to get the 4x3 as the body of the shirt.
+    cut D left 2, to get the left 2x3 as the left sleeve of the shirt.
+    cut D right 2, to get the right 2x3 as the left sleeve of the shirt.
+    cut C left 4, to get the 4x2 as the body of the dress.
+    cut C right 4, to get the 4x2 as the body of the dress.
+    cut D top 2, to get the 4x2 as the body of the dress.
+    cut D bottom 2, to get the 4x2 as the body of the dress.
+    cut C left 5, to get the left 5x2 as the cloth of the headwrap.
+    cut C right 5, to get the right 5x2 as the cloth of the headwrap.
+    """
+}
+
+test "doing as any line of cuts says gets me the piece that it names" (seed: Int) {
+  for turn in turns_of(seed) {
+    var sitting = copy turn
+    lines = sitting.respond("cuts")
+    if lines == ["No move would give you a panel now."] { continue }
+    expect Set.of(lines).size == lines.size
+
+    for line in lines {
+      var follower = copy sitting
+      offer = do_as_advised(edit follower, line)
+      taken = gained(turn.state, follower.state)
+      at = turn.find(line.cut(',').0.words().list()[1]) else panic("no such offcut")
+      offcut = turn.state.bolt.offcuts[at]
+      expect offcut.covers(taken.piece.x, taken.piece.y) and offer == as_seen(taken, offcut)
+    }
+  }
 }
