@@ -2,17 +2,10 @@
 import ./cloth { Cut, Side }
 
 // An offcut is named by its label, in capitals. Whether there is such an offcut isn't known here.
-pub type Command =
-  | cut(label: Text, Cut)
-  | pick_up(label: Text)
-  | value(label: Text)
-  | choose(Int)
-  | cuts
-  | hint
-  | look
-  | help
-  | quit
-  | blank
+pub type Command = play(Request) | value(label: Text) | cuts | hint | look | help | quit | blank
+
+// A move as the player types it. It may leave a choice of what to take, or be refused.
+pub type Request = cut(label: Text, Cut) | pick_up(label: Text) | choose(Int)
 
 pub const summary = """
   Commands (a side may be just its first letter, and "cut" may be left out):
@@ -32,23 +25,30 @@ const longest_label = 2
 // Returns none if the line isn't a command.
 pub fn parse(line: Str) -> Command? {
   lowered = line.lower_ascii()
-  match lowered.words().list() {
+  words = lowered.words().list()
+  match words {
     [] => :blank
     ["cuts"] => :cuts
     ["hint"] => :hint
     ["look"] => :look
     ["help"] | ["?"] => :help
     ["quit"] => :quit
+    ["value", label] => :value(try parse_label(label))
+    else => :play(try parse_request(words))
+  }
+}
+
+fn parse_request(words: [Str]) -> Request? {
+  match words {
     [number] => :choose(try number.to_int())
     ["take", label] => :pick_up(try parse_label(label))
-    ["value", label] => :value(try parse_label(label))
     ["cut", label, side, depth] => parse_cut(label, side, depth)
     [label, side, depth] if label.size <= longest_label => parse_cut(label, side, depth)
     else => none
   }
 }
 
-fn parse_cut(label: Str, side: Str, depth: Str) -> Command? {
+fn parse_cut(label: Str, side: Str, depth: Str) -> Request? {
   :cut(try parse_label(label), Cut { side: try parse_side(side), depth: try depth.to_int() })
 }
 

@@ -3,13 +3,13 @@ import ./picture
 
 test "a cut can be written in full or in short, in any case" {
   line = each("cut B left 3", "b l 3", "  CUT b  Left\t3 ", "B left 3")
-  expect parse(line) == :cut("B", Cut { side: :left, depth: 3 })
+  expect parse(line) == :play(:cut("B", Cut { side: :left, depth: 3 }))
 }
 
 test "the other commands" {
-  expect parse("take aa") == :pick_up("AA")
+  expect parse("take aa") == :play(:pick_up("AA"))
   expect parse("value c") == :value("C")
-  expect parse("2") == :choose(2)
+  expect parse("2") == :play(:choose(2))
   expect parse("cuts") == :cuts
   expect parse("hint") == :hint and parse("look") == :look and parse("quit") == :quit
   expect parse(each("help", "?")) == :help
@@ -34,22 +34,22 @@ test "anything else isn't a command" {
 }
 
 test "a move that's spelled out reads back" (cut: Cut?) {
-  expected: Command = if cut is some(line) { :cut("AB", line) } else { :pick_up("AB") }
-  expect parse(spell("AB", cut)) == expected
+  expected: Request = if cut is some(line) { :cut("AB", line) } else { :pick_up("AB") }
+  expect parse(spell("AB", cut)) == :play(expected)
 }
 
 // Says which word a line needs to begin with, to be this command in full.
 fn first_word(command: Command) -> Str? {
   match command {
-    :cut(_, _) => "cut"
-    :pick_up(_) => "take"
+    :play(:cut(_, _)) => "cut"
+    :play(:pick_up(_)) => "take"
     :value(_) => "value"
     :cuts => "cuts"
     :hint => "hint"
     :look => "look"
     :help => "help"
     :quit => "quit"
-    :choose(_) | :blank => none
+    :play(:choose(_)) | :blank => none
   }
 }
 
@@ -60,14 +60,15 @@ test "a line that begins with a command's word is that command, about the offcut
   command = parse("{first} {rest}") else return
 
   expect first_word(command) == first
-  if command is :cut(label, _) | :pick_up(label) | :value(label) {
+  if command is :play(:cut(label, _)) | :play(:pick_up(label)) | :value(label) {
     expect rest.upper_ascii().words().first() == label
   }
 }
 
 test "every label that the table could have is read, in full or in short" {
   label = picture.label(each(0..bolt_width * bolt_height))
-  cut = Cut { side: :top, depth: 2 }
-  expect parse("cut {label} top 2") == :cut(label, cut) and parse("{label} t 2") == :cut(label, cut)
-  expect parse("take {label}") == :pick_up(label) and parse("value {label}") == :value(label)
+  cut = Request.cut(label, Cut { side: :top, depth: 2 })
+  expect parse("cut {label} top 2") == :play(cut) and parse("{label} t 2") == :play(cut)
+  expect parse("take {label}") == :play(:pick_up(label))
+  expect parse("value {label}") == :value(label)
 }

@@ -2,7 +2,7 @@
 import random
 import ./bolt { Taken }
 import ./cloth { Cut }
-import ./commands { Command }
+import ./commands { Command, Request }
 import ./game { Game, Move, Pick }
 import ./orders { Tailor }
 import ./picture { label }
@@ -66,7 +66,7 @@ pub fn Session.respond(edit self, line: Str) -> List<Text> {
     if (old self).is_asked_for(asked, move) {
       Session.play_round called
         or (identical(self, Session { ..old self, choices: @choices })
-          and asked is not some(:choose(_))
+          and asked is not some(:play(:choose(_)))
           and @choices == @state.moves_for(move.at, move.cut)
           and @choices.size > 1)
     }
@@ -78,7 +78,8 @@ pub fn Session.respond(edit self, line: Str) -> List<Text> {
   }
 
   // Typing a choice's number gets me its very piece, as its panel.
-  claim if asked is some(:choose(number)) and (old @choices).get(number - 1)?.pick is some(pick) {
+  claim if asked is some(:play(:choose(number)))
+      and (old @choices).get(number - 1)?.pick is some(pick) {
     has_gained(old @state, @state, pick)
   }
 
@@ -86,10 +87,8 @@ pub fn Session.respond(edit self, line: Str) -> List<Text> {
     commands.parse(line) else return ["That isn't a command. Try \"cut A left 3\", or \"help\"."]
 
   match command {
-    :cut(name, cut) => @with_offcut(name, cut)
-    :pick_up(name) => @with_offcut(name, none)
+    :play(request) => @play_or_ask(@moves_for(request) catch refused { return refused.answer })
     :value(name) => report.uses(@state, @find(name) else return no_such_offcut(name))
-    :choose(number) => @choose(number)
     :cuts => report.takes(@state)
     :hint => [@hint()]
     :look => @show([])
@@ -102,13 +101,16 @@ pub fn Session.respond(edit self, line: Str) -> List<Text> {
   }
 }
 
-// This is a legal move, and one that the command could mean.
 spec fn Session.is_asked_for(self, command: Command?, move: Move) -> Bool {
-  @state.allows(move) and match command {
-    some(:cut(name, cut)) => @find(name) == move.at and move.cut == cut
-    some(:pick_up(name)) => @find(name) == move.at and move.cut is none
-    some(:choose(number)) => @choices.get(number - 1) == move
-    else => false
+  command is some(:play(request)) and @could_mean(request, move)
+}
+
+// This is a legal move, and one that the request could mean.
+spec fn Session.could_mean(self, request: Request, move: Move) -> Bool {
+  @state.allows(move) and match request {
+    :cut(name, cut) => @find(name) == move.at and move.cut == cut
+    :pick_up(name) => @find(name) == move.at and move.cut is none
+    :choose(number) => @choices.get(number - 1) == move
   }
 }
 
@@ -138,26 +140,38 @@ fn Session.find(self, name: Str) -> Size? {
 
 fn no_such_offcut(name: Str) -> List<Text> { ["There's no offcut {name} on the table."] }
 
-// Plays a cut or a pick-up, or asks first if it leaves a choice of what to take.
-fn Session.with_offcut(edit self, name: Str, cut: Cut?) -> List<Text> {
-  at = @find(name) else return no_such_offcut(name)
-  piece = "{name} is {@state.bolt.offcuts[at].size_text()}"
-  moves = @state.moves_for(at, cut) catch refusal {
-    return match refusal {
-      :cut_misses => ["{piece}, so that cut would miss it. Leave some cloth on both sides."]
-      :does_not_fit => ["{piece}, and doesn't fit any of your orders as it lies."]
+// The request names no legal move, and this is what the player is told.
+type Refused { answer: List<Text> }
+
+// Lists the moves that a request could mean. There are several if it leaves a choice of what to
+// take.
+fn Session.moves_for(self, request: Request) -> List<Move> {
+  match request {
+    :cut(name, cut) => @moves_on(name, cut)
+    :pick_up(name) => @moves_on(name, none)
+    :choose(number) if 1 <= number <= @choices.size => [@choices[number - 1]]
+    :choose(number) => fail Refused { answer: ["There's no choice {number}.", @prompt()] }
+  }
+}
+
+fn Session.moves_on(self, name: Str, cut: Cut?) -> List<Move> {
+  at = @find(name) else fail Refused { answer: no_such_offcut(name) }
+  @state.moves_for(at, cut) catch refusal {
+    reason = match refusal {
+      :cut_misses => "so that cut would miss it. Leave some cloth on both sides."
+      :does_not_fit => "and doesn't fit any of your orders as it lies."
       :no_such_piece | :must_take => panic("the offcut was found, and no pick was named")
     }
-  }
 
+    fail Refused { answer: ["{name} is {@state.bolt.offcuts[at].size_text()}, {reason}"] }
+  }
+}
+
+// Plays the move if there's just one, and otherwise asks which to play.
+fn Session.play_or_ask(edit self, take moves: List<Move>) -> List<Text> {
   if moves is [only] { return @play_round(only) }
   @choices = moves
   [@prompt()]
-}
-
-fn Session.choose(edit self, number: Int) -> List<Text> {
-  if not (1 <= number <= @choices.size) { return ["There's no choice {number}.", @prompt()] }
-  @play_round(@choices[number - 1])
 }
 
 // It draws from a copy of the generator, so that asking doesn't change what Ama does later.

@@ -360,7 +360,7 @@ test "a turn that sweeps up 19 offcuts is told within 80 columns" {
     """
   var state = Game(orders.deal(50), :player)
   for line in cuts.split_in(ascii_set(",\n")) {
-    some(:cut(name, cut)) = commands.parse(line) else panic("not a cut")
+    some(:play(:cut(name, cut))) = commands.parse(line) else panic("not a cut")
     state.play(state.moves_for(name[0] - 'A', cut).last() else panic("no move"))
   }
 
