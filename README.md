@@ -22,6 +22,7 @@ UTF-8 and 80 columns.
 | `1`, `2` … | choose, when a cut gives you more than one panel to take |
 | `value B` | list all that an offcut could give to each order book |
 | `cuts` | list every move that would give you a panel now |
+| `try A left 3`, `try take B`, `try 2` | see what a move would do, and what Ama could take next |
 | `hint` | see what Ama would do in your place |
 | `look`, `help`, `quit` | show the table, show the rules, or leave |
 

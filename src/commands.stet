@@ -2,7 +2,16 @@
 import ./cloth { Cut, Side }
 
 // An offcut is named by its label, in capitals. Whether there is such an offcut isn't known here.
-pub type Command = play(Request) | value(label: Text) | cuts | hint | look | help | quit | blank
+pub type Command =
+  | play(Request)
+  | preview(Request)
+  | value(label: Text)
+  | cuts
+  | hint
+  | look
+  | help
+  | quit
+  | blank
 
 // A move as the player types it. It may leave a choice of what to take, or be refused.
 pub type Request = cut(label: Text, Cut) | pick_up(label: Text) | choose(Int)
@@ -13,6 +22,7 @@ pub const summary = """
     take B         pick up an offcut that fits as it lies, in place of a cut
     value B        list all that an offcut could give to each order book
     cuts           list the moves that would give you a panel now
+    try A left 3   see what a move would do, and what Ama could take next
     hint           ask what Ama would do in your place
     look           show the table again
     help, quit
@@ -34,6 +44,7 @@ pub fn parse(line: Str) -> Command? {
     ["help"] | ["?"] => :help
     ["quit"] => :quit
     ["value", label] => :value(try parse_label(label))
+    ["try", ..] => :preview(try parse_request(words[1..]))
     else => :play(try parse_request(words))
   }
 }

@@ -6,6 +6,12 @@ test "a cut can be written in full or in short, in any case" {
   expect parse(line) == :play(:cut("B", Cut { side: :left, depth: 3 }))
 }
 
+test "any move can follow try" {
+  line = each("cut B left 3", "b l 3", "take aa", "2")
+  some(:play(request)) = parse(line) else panic("not a move")
+  expect parse("{each("try", " TRY\t")} {line}") == :preview(request)
+}
+
 test "the other commands" {
   expect parse("take aa") == :play(:pick_up("AA"))
   expect parse("value c") == :value("C")
@@ -23,6 +29,11 @@ test "anything else isn't a command" {
     "take 1",
     "take é",
     "cuts A",
+    "try",
+    "try hint",
+    "try value A",
+    "try try a l 3",
+    "try left 3",
     "cut A left",
     "cut A up 3",
     "cut A left 1.5",
@@ -44,6 +55,7 @@ fn first_word(command: Command) -> Str? {
     :play(:cut(_, _)) => "cut"
     :play(:pick_up(_)) => "take"
     :value(_) => "value"
+    :preview(_) => "try"
     :cuts => "cuts"
     :hint => "hint"
     :look => "look"
@@ -54,7 +66,7 @@ fn first_word(command: Command) -> Str? {
 }
 
 test "a line that begins with a command's word is that command, about the offcut after it" {
-  first = each("cut", "take", "value", "cuts", "hint", "look", "help", "quit")
+  first = each("cut", "take", "value", "cuts", "try", "hint", "look", "help", "quit")
   words = ["", "a", "b", "ab", "left", "top", "3", "cut", "take"]
   rest = "{each(words)} {each(words)} {each(words)}"
   command = parse("{first} {rest}") else return

@@ -13,6 +13,9 @@ pub data Pick { piece: Piece, need: Need }
 // One turn, which works on the offcut at index `at`. With no cut, the offcut is taken as it lies.
 pub data Move { at: Int, cut: Cut?, pick: Pick? }
 
+// The garments that a tailor could take a panel for in one turn, by whether it would be their last.
+pub data Chances { to_finish: List<Garment>, to_add_to: List<Garment> }
+
 pub type Refusal = no_such_piece | cut_misses | does_not_fit | must_take
 
 pub type Game {
@@ -281,6 +284,26 @@ pub fn Game.takes(self) -> List<Move> {
   }
 
   takes
+}
+
+// What the tailor on turn could get, whether or not it would be wise.
+pub fn Game.chances(self) -> Chances {
+  in_reach = @takes().filter_map(move => move.pick?.need)
+  last = in_reach.filter(need => @is_last_panel(need))
+  others = in_reach.filter(need => not @is_last_panel(need))
+  Chances { to_finish: garments_of(last), to_add_to: garments_of(others) }
+}
+
+// Its order lacks no other.
+fn Game.is_last_panel(self, need: Need) -> Bool {
+  @wanted.all(other => other == need or other.order() != need.order())
+}
+
+// Lists each garment once, with the highest fee first.
+fn garments_of(needs: [Need]) -> List<Garment> {
+  Garment.all
+    .filter(garment => needs.any(need => need.panel.garment == garment))
+    .sorted_by(garment => -garment.fee)
 }
 
 pub fn Game.play(edit self, move: Move) {

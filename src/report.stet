@@ -1,10 +1,10 @@
 // The words that the player reads about a duel: the order books, the offcuts and each turn.
 import unicode/wrapping
-import ./cloth { Piece, bolt_height, bolt_width }
+import ./cloth { Cut, Piece, bolt_height, bolt_width }
 import ./commands
 import ./fitting { CutCount, Shape }
 import ./game { Game, Move, Pick }
-import ./orders { Need, Order, Tailor }
+import ./orders { Garment, Need, Order, Tailor }
 import ./picture { label }
 import ./valuation { Appraisal, cents_per_coin }
 
@@ -154,16 +154,14 @@ pub fn turn(before: Game, move: Move, after: Game) -> List<Text> {
     lines.push("{if is_mine { "You take" } else { "Ama takes" }} the {pick_text(pick)}.")
   }
 
-  for order in before.deal.orders {
-    if not before.is_open(order) or after.is_open(order) { continue }
-    whose = if order.tailor is :player { "Your" } else { "Ama's" }
+  for order in closed_orders(before, after) {
     ending = if after.is_sewn(order) {
       "is finished, and earns {order.garment.fee}!"
     } else {
       "is lost: not enough cloth is left for it."
     }
 
-    lines.push("  {whose} {order.garment.name} order {ending}")
+    lines.push("  {order_text(order)} {ending}")
   }
 
   swept = after.bolt.scraps[before.bolt.scraps.size..]
@@ -172,6 +170,49 @@ pub fn turn(before: Game, move: Move, after: Game) -> List<Text> {
   }
 
   lines
+}
+
+fn closed_orders(before: Game, after: Game) -> List<Order> {
+  before.deal.orders.filter(order => before.is_open(order) and not after.is_open(order))
+}
+
+fn order_text(order: Order) -> Text {
+  "{if order.tailor is :player { "Your" } else { "Ama's" }} {order.garment.name} order"
+}
+
+// Tells what a cut would make of an offcut, starting with the part on the side that it names.
+pub fn parts(offcut: Piece, cut: Cut) -> Text {
+  (strip, rest) = offcut.split(cut) else panic("a legal cut doesn't miss")
+  "That cuts the {offcut.size_text()} into {strip.size_text()} and {rest.size_text()}."
+}
+
+// Tells what the player's move would do, and what it would leave for Ama.
+pub fn forecast(before: Game, move: Move, after: Game) -> List<Text> {
+  offcut = before.bolt.offcuts[move.at]
+  taken = if move.pick is some(pick) { offer_text(pick, offcut) } else { "nothing" }
+  var lines: List<Text> = ["You would take {taken}."]
+  for order in closed_orders(before, after) {
+    ending = if after.is_sewn(order) { "finished, and earn {order.garment.fee}" } else { "lost" }
+    lines.push("  {order_text(order)} would be {ending}.")
+  }
+
+  lines + outlook(after)
+}
+
+fn outlook(state: Game) -> List<Text> {
+  if state.is_over() {
+    return ["  The duel would end: you {state.earned(:player)}, Ama {state.earned(:rival)}."]
+  }
+
+  chances = state.chances()
+  lines =
+    chance_line("finish", chances.to_finish) + chance_line("take a panel for", chances.to_add_to)
+  if lines.is_empty() { ["  Ama could then take nothing."] } else { lines }
+}
+
+fn chance_line(action: Str, garments: [Garment]) -> List<Text> {
+  if garments.is_empty() { return [] }
+  ["  Ama could then {action}: {garments.map(garment => garment.name).join(", ")}."]
 }
 
 // Indents a sentence, over as many lines as it needs to fit the screen.

@@ -81,7 +81,11 @@ test "whatever is said of a crowded table, or of any move on it, fits in 80 colu
   while not state.is_over() {
     var lines = overview(state) + takes(state), moves = state.moves()
     for at in 0..state.bolt.offcuts.size { lines += uses(state, at) }
-    for move in moves { lines += turn(state, move, played(state, move)) }
+    for move in moves {
+      next = played(state, move)
+      lines += turn(state, move, next) + forecast(state, move, next)
+    }
+
     expect lines.filter(line => line.char_count() > 80) == []
 
     rng.shuffle(edit moves)

@@ -88,6 +88,7 @@ pub fn Session.respond(edit self, line: Str) -> List<Text> {
 
   match command {
     :play(request) => @play_or_ask(@moves_for(request) catch refused { return refused.answer })
+    :preview(request) => @preview(@moves_for(request) catch refused { return refused.answer })
     :value(name) => report.uses(@state, @find(name) else return no_such_offcut(name))
     :cuts => report.takes(@state)
     :hint => [@hint()]
@@ -172,6 +173,20 @@ fn Session.play_or_ask(edit self, take moves: List<Move>) -> List<Text> {
   if moves is [only] { return @play_round(only) }
   @choices = moves
   [@prompt()]
+}
+
+// Tells what each of these moves would do, by playing it on a copy. They all make the same cut.
+fn Session.preview(self, moves: [Move]) -> List<Text> {
+  var lines = List<Text>()
+  first = moves[0]
+  if first.cut is some(cut) { lines.push(report.parts(@state.bolt.offcuts[first.at], cut)) }
+  for move in moves {
+    var after = copy @state
+    _ = play(edit after, move)
+    lines += report.forecast(@state, move, after)
+  }
+
+  lines
 }
 
 // It draws from a copy of the generator, so that asking doesn't change what Ama does later.

@@ -36,6 +36,13 @@ test "a mistake is explained, and doesn't cost the turn" {
   expect is_same(sitting, with_a_strip())
 }
 
+test "trying a move that would be refused gets the same refusal" {
+  mistake = each(Mistake.all.filter(mistake => mistake is not :no_value))
+  var sitting = with_a_strip()
+  expect sitting.respond("try {mistake.line}").join("\n") == mistake.answer
+  expect is_same(sitting, with_a_strip())
+}
+
 test "a list of choices is still waiting after a mistake or a question" {
   var sitting = with_a_strip()
   list = sitting.respond("b top 2")
@@ -44,6 +51,7 @@ test "a list of choices is still waiting after a mistake or a question" {
   _ = sitting.respond(
     each("sew it", "cut Q left 1", "b l 5", "take b", "0", "3", "-9223372036854775808")
   )
+  _ = sitting.respond(each("try 1", "try 3", "try a l 3", "try b b 2"))
   _ = sitting.respond(each("value Q", "value b", "cuts", "hint", "look", "help"))
   expect is_same(sitting, waiting) and sitting.respond("") == list
   expect sitting.respond("2").has("You take the 5x2 as the left leg of the trousers.")
@@ -147,7 +155,10 @@ test "an offcut that fits can be picked up" {
 test "asking questions doesn't change the duel" (seed: Int) {
   var quiet = start(seed, :apprentice, :player).0
   var curious = copy quiet
-  for line in ["hint", "look", "cuts", "value a", "help", ""] { _ = curious.respond(line) }
+  for line in ["hint", "look", "cuts", "try a t 2", "value a", "help", ""] {
+    _ = curious.respond(line)
+  }
+
   expect curious.respond("a l 9") == quiet.respond("a l 9")
 }
 
@@ -579,4 +590,80 @@ test "doing as any line of cuts says gets me the piece that it names" (seed: Int
       expect offcut.covers(taken.piece.x, taken.piece.y) and offer == as_seen(taken, offcut)
     }
   }
+}
+
+test "try tells the parts, the orders that would be lost, and what Ama could take" {
+  expect answer_to(21, "a l 8,b l 4,a r 4,try A left 3") == """
+    That cuts the 6x6 into 3x6 and 3x6.
+    You would take nothing.
+      Your trousers order would be lost.
+      Ama could then finish: headwrap.
+      Ama could then take a panel for: shirt, kaftan, blouse.
+    """
+}
+
+test "try leaves out a list of Ama's chances that's empty" {
+  expect answer_to(21, "try cut A left 8") == """
+    That cuts the 18x9 into 8x9 and 10x9.
+    You would take nothing.
+      Ama could then take nothing.
+    """
+  expect answer_to(21, "a l 8,b l 4,a r 4,try C left 3") == """
+    That cuts the 5x3 into 3x3 and 2x3.
+    You would take the 3x3 as the back of the waistcoat.
+      Ama could then take a panel for: shirt, blouse.
+    """
+  expect answer_to(1, "a t 2,c r 3,2,a t 1,a b 1,c b 1,a l 3,try B right 3") == """
+    That cuts the 18x1 into 3x1 and 15x1.
+    You would take nothing.
+      Ama could then finish: kaftan.
+    """
+}
+
+test "trying a pick-up tells of no cut" {
+  expect answer_to(85, "a l 4,b t 2,a l 3,try take C") == """
+    You would take the 3x3 as the back of the waistcoat.
+      Ama could then take nothing.
+    """
+}
+
+test "try tells of each choice that a cut leaves" {
+  expect answer_to(1, "a t 2,try C right 3") == """
+    That cuts the 18x3 into 3x3 and 15x3.
+    You would take the 3x3 as the back of the waistcoat.
+      Ama could then finish: bib, apron.
+      Ama could then take a panel for: shirt, kaftan, skirt.
+    You would take the 3x3 as the crown of the cap.
+      Your cap order would be finished, and earn 26.
+      Ama could then finish: bib, apron.
+      Ama could then take a panel for: shirt, kaftan, skirt.
+    """
+}
+
+test "while a list is waiting, I can try one of its choices or another cut" {
+  var (sitting, list) = after_typing(144, "a l 8,b b 3,d r 2")
+  expect sitting.respond("try 2").join("\n") == """
+    That cuts the 4x3 into 2x3 and 2x3.
+    You would take the left 2x3 as the left sleeve of the shirt.
+      Ama could then finish: blouse, sash.
+      Ama could then take a panel for: waistcoat, kaftan.
+    """
+  expect sitting.respond("try 9") == ["There's no choice 9.", list[0]]
+  expect sitting.respond("try c l 4").join("\n") == """
+    That cuts the 10x2 into 4x2 and 6x2.
+    You would take the 4x2 as the body of the dress.
+      Ama could then finish: cap, blouse, sash.
+      Ama could then take a panel for: waistcoat, kaftan.
+    """
+  expect sitting.respond("2").has("You take the 2x3 as the left sleeve of the shirt.")
+}
+
+test "try gives the score of a move that would end the duel" {
+  expect answer_to(38, "a t 2,c b 3,a t 2,a t 2,a t 1,try B bottom 1") == """
+    That cuts the 3x4 into 3x1 and 3x3.
+    You would take nothing.
+      Ama's apron order would be lost.
+      Ama's dress order would be lost.
+      The duel would end: you 0, Ama 0.
+    """
 }
