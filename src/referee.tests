@@ -1,13 +1,14 @@
 // A slow, plain referee, written from the rules, that follows whole duels beside the real game.
 // It uses the deal and the pattern tables, and none of the game's code.
 import random
-import ./cloth { Cut }
+import ./cloth { Cut, Side }
 import ./game { Game }
 import ./helpers { random_move }
 import ./layout
 import ./orders { Deal, Garment, Need, Order, Panel, Tailor }
 import ./picture { label }
 import ./report
+import ./session
 
 // The edges of a rectangle. `right` and `bottom` are just past it.
 data Rect { left: Int, top: Int, right: Int, bottom: Int }
@@ -474,5 +475,105 @@ test "cuts lists just the panels that the referee would let me take, in order" (
     move = random_move(state, edit rng)
     referee.apply(outcome_of(state, move))
     state.play(move)
+  }
+}
+
+// What `try` should say of one choice. To find Ama's chances, it plays each take that she has.
+fn Referee.forecast(self, outcome: Outcome) -> List<Text> {
+  var next = copy self, lines: List<Text> = ["You would take {offer(outcome)}."]
+  next.apply(outcome)
+  for order in @deal.orders {
+    name = "{if order.tailor is :player { "Your" } else { "Ama's" }} {order.garment.name} order"
+    match (@standing(order), next.standing(order)) {
+      (:open, :sewn) => lines.push("  {name} would be finished, and earn {order.garment.fee}.")
+      (:open, :lost) => lines.push("  {name} would be lost.")
+      else => {}
+    }
+  }
+
+  if next.table.is_empty() {
+    return lines + ["  The duel would end: you {next.fees(:player)}, Ama {next.fees(:rival)}."]
+  }
+
+  her_takes = next.outcomes().filter_map(reply => reply.taken?.1)
+  var finished = List<Text>(), helped = List<Text>()
+  for order in @deal.orders.sorted_by(order => -order.garment.fee) {
+    need = her_takes.first_where(need => need.order() == order) else continue
+    is_sewn = Referee { ..next, held: next.held + [need] }.standing(order) is :sewn
+    if is_sewn { finished.push(order.garment.name) } else { helped.push(order.garment.name) }
+  }
+
+  if her_takes.is_empty() { lines.push("  Ama could then take nothing.") }
+  if not finished.is_empty() {
+    lines.push("  Ama could then finish: {finished.join(", ")}.")
+  }
+
+  if not helped.is_empty() {
+    lines.push("  Ama could then take a panel for: {helped.join(", ")}.")
+  }
+
+  lines
+}
+
+// What `try` should say of a cut or a pick-up: a line about the cut, and then one block per choice.
+fn Referee.preview(self, from: Rect, cut: Cut?) -> (List<Text>, List<List<Text>>) {
+  parts = divide(from, cut)
+  (named, other) = if cut?.side is some(:right | :bottom) {
+    (parts[1], parts[0])
+  } else {
+    (parts[0], parts[parts.size - 1])
+  }
+
+  var heading = List<Text>()
+  if cut is not none {
+    heading.push("That cuts the {from.size()} into {named.size()} and {other.size()}.")
+  }
+
+  choices = @outcomes()
+    .keys()
+    .filter(outcome => outcome.from == from and outcome.parts == parts)
+    .sorted_by(outcome => outcome.taken?.0 != named)
+  (heading, choices.map(outcome => @forecast(outcome)))
+}
+
+// The same line, measured from the opposite side.
+fn mirrored(cut: Cut, piece: cloth.Piece) -> Cut {
+  side: Side = match cut.side {
+    :left => :right
+    :right => :left
+    :top => :bottom
+    :bottom => :top
+  }
+
+  Cut { side, depth: piece.extent(side) - cut.depth }
+}
+
+test "try tells of a move, and of each choice's number, as the referee sees it" (
+  seed: Int,
+  first: Tailor,
+) {
+  var sitting = session.start(seed, :apprentice, first).0, rng = random.new(seed)
+  while not sitting.is_finished() {
+    state = copy sitting.state
+    referee = Referee {
+      deal: orders.deal(seed),
+      turn: :player,
+      table: state.bolt.offcuts.map(piece => rect(piece)),
+      held: state.bolt.panels.map(taken => taken.need),
+    }
+
+    // The last move that's tried is played.
+    for round in 1..=4 {
+      move = random_move(state, edit rng)
+      offcut = state.bolt.offcuts[move.at]
+      cut = move.cut.map(line => if round % 2 == 0 { line } else { mirrored(line, offcut) })
+      (heading, blocks) = referee.preview(rect(offcut), cut)
+      expect sitting.respond("try {typed(move.at, cut)}") == heading + blocks.flat_map(all => all)
+
+      if blocks.size > 1 or round == 4 { _ = sitting.respond(typed(move.at, cut)) }
+      if blocks.size == 1 { continue }
+      for index, block in blocks { expect sitting.respond("try {index + 1}") == heading + block }
+      if round == 4 { _ = sitting.respond("{rng.below(blocks.size) + 1}") }
+    }
   }
 }
