@@ -23,6 +23,7 @@ UTF-8 and 80 columns.
 | `value B` | list all that an offcut could give to each order book |
 | `cuts` | list every move that would give you a panel now |
 | `try A left 3`, `try take B`, `try 2` | see what a move would do, and what Ama could take next |
+| `undo` | take back your last move and Ama's reply, or drop a list of choices |
 | `hint` | see what Ama would do in your place |
 | `look`, `help`, `quit` | show the table, show the rules, or leave |
 

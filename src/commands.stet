@@ -7,6 +7,7 @@ pub type Command =
   | preview(Request)
   | value(label: Text)
   | cuts
+  | undo
   | hint
   | look
   | help
@@ -23,6 +24,7 @@ pub const summary = """
     value B        list all that an offcut could give to each order book
     cuts           list the moves that would give you a panel now
     try A left 3   see what a move would do, and what Ama could take next
+    undo           take back your last move, and Ama's reply
     hint           ask what Ama would do in your place
     look           show the table again
     help, quit
@@ -39,6 +41,7 @@ pub fn parse(line: Str) -> Command? {
   match words {
     [] => :blank
     ["cuts"] => :cuts
+    ["undo"] => :undo
     ["hint"] => :hint
     ["look"] => :look
     ["help"] | ["?"] => :help

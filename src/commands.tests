@@ -16,7 +16,7 @@ test "the other commands" {
   expect parse("take aa") == :play(:pick_up("AA"))
   expect parse("value c") == :value("C")
   expect parse("2") == :play(:choose(2))
-  expect parse("cuts") == :cuts
+  expect parse("cuts") == :cuts and parse("undo") == :undo
   expect parse("hint") == :hint and parse("look") == :look and parse("quit") == :quit
   expect parse(each("help", "?")) == :help
   expect parse(each("", "  ")) == :blank
@@ -29,6 +29,7 @@ test "anything else isn't a command" {
     "take 1",
     "take é",
     "cuts A",
+    "undo 2",
     "try",
     "try hint",
     "try value A",
@@ -57,6 +58,7 @@ fn first_word(command: Command) -> Str? {
     :value(_) => "value"
     :preview(_) => "try"
     :cuts => "cuts"
+    :undo => "undo"
     :hint => "hint"
     :look => "look"
     :help => "help"
@@ -66,7 +68,7 @@ fn first_word(command: Command) -> Str? {
 }
 
 test "a line that begins with a command's word is that command, about the offcut after it" {
-  first = each("cut", "take", "value", "cuts", "try", "hint", "look", "help", "quit")
+  first = each("cut", "take", "value", "cuts", "try", "undo", "hint", "look", "help", "quit")
   words = ["", "a", "b", "ab", "left", "top", "3", "cut", "take"]
   rest = "{each(words)} {each(words)} {each(words)}"
   command = parse("{first} {rest}") else return

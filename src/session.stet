@@ -22,11 +22,16 @@ const rules = """
   use goes to the scraps (░). When the table is bare, the higher fees win.
   """
 
+// How things stood before one of the player's moves. The generator is kept too, so that the same
+// move gets the same reply again.
+data Checkpoint { state: Game, rng: random.Rng }
+
 pub type Session {
   pub readonly state: Game,
   skill: Skill,
   rng: random.Rng,
   choices: List<Move> = [],  // The ways to finish a cut that's waiting for the player to choose.
+  earlier: List<Checkpoint> = [],  // One for each of the player's moves that stands, oldest first.
   has_quit: Bool = false,
 }
   // Whenever a line is read, it's my turn.
@@ -52,10 +57,11 @@ pub fn Session.is_finished(self) -> Bool { @has_quit or @state.is_over() }
 pub fn Session.respond(edit self, line: Str) -> List<Text> {
   require not @is_finished()
 
-  // A line that doesn't ask for a legal move costs me nothing: the table, the turn, a list that's
-  // waiting and Ama's generator all stay as they were.
+  // A line that doesn't ask for a legal move, or to undo one, costs me nothing: the table, the
+  // turn, a list that's waiting, Ama's generator and the moves that stand all stay as they were.
   spec asked = commands.parse(line)
-  claim if every move: Move { not (old self).is_asked_for(asked, move) } {
+  claim if asked is not some(:undo)
+      and every move: Move { not (old self).is_asked_for(asked, move) } {
     identical(self, Session { ..old self, has_quit: @has_quit })
   }
 
@@ -91,6 +97,7 @@ pub fn Session.respond(edit self, line: Str) -> List<Text> {
     :preview(request) => @preview(@moves_for(request) catch refused { return refused.answer })
     :value(name) => report.uses(@state, @find(name) else return no_such_offcut(name))
     :cuts => report.takes(@state)
+    :undo => @undo()
     :hint => [@hint()]
     :look => @show([])
     :help => [rules, "", commands.summary]
@@ -189,6 +196,19 @@ fn Session.preview(self, moves: [Move]) -> List<Text> {
   lines
 }
 
+// Drops a list that's waiting, or else takes back the player's last move and Ama's reply.
+fn Session.undo(edit self) -> List<Text> {
+  if not @choices.is_empty() {
+    @choices.clear()
+    return ["You put that cut aside.", @prompt()]
+  }
+
+  Checkpoint { state, rng } = @earlier.pop() else return ["There's no move to take back."]
+  @state = state
+  @rng = rng
+  @show(["You take back your last move."])
+}
+
 // It draws from a copy of the generator, so that asking doesn't change what Ama does later.
 fn Session.hint(self) -> Text {
   var rng = copy @rng
@@ -209,6 +229,7 @@ fn Session.play_round(edit self, move: Move) -> List<Text> {
   claim @choices.is_empty()
 
   @choices.clear()
+  @earlier.push(Checkpoint { state: @state, rng: @rng })
   var told = play(edit @state, move)
   if not @state.is_over() { told += play_rival(edit @state, @skill, edit @rng) }
   @show(told)

@@ -15,6 +15,7 @@ fn is_same(a: Session, b: Session) -> Bool {
   var a_rng = copy a.rng, b_rng = copy b.rng
   a.state == b.state
     and a.choices == b.choices
+    and a.earlier.map(point => point.state) == b.earlier.map(point => point.state)
     and a.has_quit == b.has_quit
     and a_rng.float() == b_rng.float()
 }
@@ -26,6 +27,7 @@ table Mistake | line: Str      | answer: Str {
   on_the_edge | "b l 5"        | "B is 5x9, so that cut would miss it. Leave some cloth on both sides."
   negative    | "b t -1"       | "B is 5x9, so that cut would miss it. Leave some cloth on both sides."
   no_fit      | "take b"       | "B is 5x9, and doesn't fit any of your orders as it lies."
+  no_undo     | "undo"         | "There's no move to take back."
   no_choice   | "1"            | "There's no choice 1.\nYour cut?"
 }
 
@@ -37,7 +39,7 @@ test "a mistake is explained, and doesn't cost the turn" {
 }
 
 test "trying a move that would be refused gets the same refusal" {
-  mistake = each(Mistake.all.filter(mistake => mistake is not :no_value))
+  mistake = each(Mistake.all.filter(mistake => mistake is not :no_value | :no_undo))
   var sitting = with_a_strip()
   expect sitting.respond("try {mistake.line}").join("\n") == mistake.answer
   expect is_same(sitting, with_a_strip())
@@ -666,4 +668,80 @@ test "try gives the score of a move that would end the duel" {
       Ama's dress order would be lost.
       The duel would end: you 0, Ama 0.
     """
+}
+
+test "undo shows the table as it was, and an order that was lost is open again" {
+  var (sitting, shown) = after_typing(21, "a l 8,b l 4,a r 4")
+  before = copy sitting
+  table = shown[..=shown.find_last_where(line => line.is_empty()) else panic("no news")]
+  expect sitting.respond("a l 3").any(line => line.starts_with(" 12 trousers   lost"))
+
+  expect sitting.respond("undo") == table + ["You take back your last move.", "Your cut?"]
+  expect is_same(sitting, before)
+  expect sitting.respond("value C").has(" 5.1 trousers, 1 cut: the left leg, 5x2↔")
+}
+
+test "cuts is about the table that undo brought back" {
+  expect answer_to(714, "a t 4,try A top 2,a t 2,undo,cuts") == """
+    cut B left 3, to get the 3x4 as the body of the shirt.
+    cut B right 3, to get the 3x4 as the body of the shirt.
+    cut C left 3, to get the 3x4 as the body of the shirt.
+    cut C right 3, to get the 3x4 as the body of the shirt.
+    cut C top 3, to get the 4x3 as the body of the shirt.
+    cut C bottom 3, to get the 4x3 as the body of the shirt.
+    cut B left 2, to get the 2x4 as the body of the dress.
+    cut B right 2, to get the 2x4 as the body of the dress.
+    cut C left 2, to get the left 2x4 as the body of the dress.
+    cut C right 2, to get the right 2x4 as the body of the dress.
+    cut C top 2, to get the top 4x2 as the body of the dress.
+    cut C bottom 2, to get the bottom 4x2 as the body of the dress.
+    cut B left 3, to get the 3x4 as the body of the blouse.
+    cut B right 3, to get the 3x4 as the body of the blouse.
+    cut C left 3, to get the 3x4 as the body of the blouse.
+    cut C right 3, to get the 3x4 as the body of the blouse.
+    cut C top 3, to get the 4x3 as the body of the blouse.
+    cut C bottom 3, to get the 4x3 as the body of the blouse.
+    cut A left 2, to get the 2x5 as the cloth of the headwrap.
+    cut A right 2, to get the 2x5 as the cloth of the headwrap.
+    """
+}
+
+test "I can undo as far as Ama's opening cut, and get the same hint and replies again" {
+  var sitting = start(7, each(quick_skills), :rival).0
+  opening = copy sitting
+  lines = ["hint", "cut A left 5", "cut A top 1"]
+  first_time = lines.map(line => sitting.respond(line))
+
+  for _ in 0..2 {
+    expect sitting.respond("undo").has("You take back your last move.")
+  }
+
+  expect sitting.respond("undo") == [Mistake.no_undo.answer]
+  expect is_same(sitting, opening) and sitting.state.bolt.offcuts.size == 2
+  expect lines.map(line => sitting.respond(line)) == first_time
+}
+
+test "while a list is waiting, undo only drops it" {
+  var sitting = opened(1, "cut A top 2")
+  before = copy sitting
+  list = sitting.respond("cut C right 3")
+  expect sitting.respond("undo") == ["You put that cut aside.", "Your cut?"]
+  expect is_same(sitting, before)
+  expect sitting.respond("cut C right 3") == list
+}
+
+test "taking back a choice doesn't bring back its list" {
+  expect answer_to(1, "a t 2,c r 3,2,undo,2") == "There's no choice 2.\nYour cut?"
+}
+
+test "the help lists the commands" {
+  expect answer_to(21, "help").ends_with("""
+      value B        list all that an offcut could give to each order book
+      cuts           list the moves that would give you a panel now
+      try A left 3   see what a move would do, and what Ama could take next
+      undo           take back your last move, and Ama's reply
+      hint           ask what Ama would do in your place
+      look           show the table again
+      help, quit
+    """)
 }
