@@ -40,3 +40,10 @@ test "the options choose the deal, the rival and who starts" with scenarios {
     expect run_command(each("--rival wizard", "--seed x")).exit_code == 2
   })
 }
+
+test "a duel that I leave unfinished doesn't count the moves that I took back" with scenarios {
+  with_program(() => {
+    run = run_command("--seed 21", input: "cut A left 8\nundo\n{each("", "quit\n")}")
+    expect run.stdout.ends_with("You take back your last move.\nYour cut?\n{unfinished}")
+  })
+}

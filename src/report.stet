@@ -223,7 +223,7 @@ fn indented(sentence: Str) -> List<Text> {
     .map(row => margin + row)
 }
 
-pub fn verdict(state: Game) -> List<Text> {
+pub fn verdict(state: Game, moves_taken_back: Int = 0) -> List<Text> {
   // Whoever has earned more is named as the winner.
   spec my_fees = state.earned(:player)
   spec her_fees = state.earned(:rival)
@@ -235,12 +235,19 @@ pub fn verdict(state: Game) -> List<Text> {
   hers = state.earned(:rival)
   panels = state.bolt.panels.sum(taken => taken.piece.area())
   scraps = state.bolt.scraps.sum(scrap => scrap.area())
-  [
+  var lines: List<Text> = [
     "The table is bare. Of {bolt_width * bolt_height} squares, {panels} became panels and {scraps} scraps.",
-    match state.leader() {
-      some(:player) => "You win, {mine} to {hers}."
-      some(:rival) => "Ama wins, {hers} to {mine}."
-      none => "It's a draw, at {mine} each."
-    },
   ]
+
+  if moves_taken_back > 0 {
+    lines.push("You took back {moves_taken_back.with_noun("move", "moves")}.")
+  }
+
+  lines.push(match state.leader() {
+    some(:player) => "You win, {mine} to {hers}."
+    some(:rival) => "Ama wins, {hers} to {mine}."
+    none => "It's a draw, at {mine} each."
+  })
+
+  lines
 }

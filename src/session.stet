@@ -32,6 +32,7 @@ pub type Session {
   rng: random.Rng,
   choices: List<Move> = [],  // The ways to finish a cut that's waiting for the player to choose.
   earlier: List<Checkpoint> = [],  // One for each of the player's moves that stands, oldest first.
+  moves_taken_back: Int = 0,
   has_quit: Bool = false,
 }
   // Whenever a line is read, it's my turn.
@@ -206,6 +207,7 @@ fn Session.undo(edit self) -> List<Text> {
   Checkpoint { state, rng } = @earlier.pop() else return ["There's no move to take back."]
   @state = state
   @rng = rng
+  @moves_taken_back += 1
   @show(["You take back your last move."])
 }
 
@@ -258,7 +260,12 @@ fn Session.show(self, news: [Text]) -> List<Text> {
   var lines: List<Text> = [""]
   lines += report.overview(@state) + [""]
   lines.extend(news)
-  if @state.is_over() { lines += report.verdict(@state) } else { lines.push(@prompt()) }
+  if @state.is_over() {
+    lines += report.verdict(@state, @moves_taken_back)
+  } else {
+    lines.push(@prompt())
+  }
+
   lines
 }
 

@@ -16,6 +16,7 @@ fn is_same(a: Session, b: Session) -> Bool {
   a.state == b.state
     and a.choices == b.choices
     and a.earlier.map(point => point.state) == b.earlier.map(point => point.state)
+    and a.moves_taken_back == b.moves_taken_back
     and a.has_quit == b.has_quit
     and a_rng.float() == b_rng.float()
 }
@@ -677,7 +678,7 @@ test "undo shows the table as it was, and an order that was lost is open again" 
   expect sitting.respond("a l 3").any(line => line.starts_with(" 12 trousers   lost"))
 
   expect sitting.respond("undo") == table + ["You take back your last move.", "Your cut?"]
-  expect is_same(sitting, before)
+  expect is_same(sitting, Session { ..before, moves_taken_back: 1 })
   expect sitting.respond("value C").has(" 5.1 trousers, 1 cut: the left leg, 5x2↔")
 }
 
@@ -717,7 +718,8 @@ test "I can undo as far as Ama's opening cut, and get the same hint and replies 
   }
 
   expect sitting.respond("undo") == [Mistake.no_undo.answer]
-  expect is_same(sitting, opening) and sitting.state.bolt.offcuts.size == 2
+  expect is_same(sitting, Session { ..opening, moves_taken_back: 2 })
+  expect sitting.state.bolt.offcuts.size == 2
   expect lines.map(line => sitting.respond(line)) == first_time
 }
 
@@ -744,4 +746,60 @@ test "the help lists the commands" {
       look           show the table again
       help, quit
     """)
+}
+
+test "the verdict counts the moves that I took back, and not the lists that I dropped" {
+  typed = "undo,a t 2,c r 3,undo,2,c r 3,2,undo,2,c r 3,2,a t 1,a b 1,c b 1,a l 3,b r 3"
+  expect after_typing(1, typed).1.last_items(3) == [
+    "The table is bare. Of 162 squares, 42 became panels and 120 scraps.",
+    "You took back 1 move.",
+    "Ama wins, 46 to 26.",
+  ]
+
+  expect after_typing(38, "a t 2,c b 3,a t 2,a t 2,undo,undo,a t 2,a t 2,a t 1,b b 1").1
+      .last_items(2)
+    == ["You took back 2 moves.", "It's a draw, at 0 each."]
+}
+
+// A move that stands, with the hint before it and the answer to it.
+data Standing { move: Move, hint: List<Text>, answer: List<Text> }
+
+test "a duel runs as if I'd typed only the moves that stand" (seed: Int, first: Tailor) {
+  skill = each(quick_skills)
+  var sitting = start(seed, skill, first).0, rng = random.new(seed)
+  var standing = List<Standing>(), undone = 0
+  while not sitting.is_finished() {
+    move = random_move(sitting.state, edit rng)
+    typed = commands.spell(label(move.at), move.cut)
+    for line in ["cuts", "try {typed}"] { _ = sitting.respond(line) }
+
+    if rng.below(3) > 0 {
+      hint = sitting.respond("hint")
+      standing.push(Standing { move, hint, answer: type_move(edit sitting, move) })
+    } else if sitting.state.moves_for(move.at, move.cut).size > 1 {
+      _ = sitting.respond(typed)
+      expect sitting.respond("undo")[0] == "You put that cut aside."
+    } else if standing.pop() is none {
+      expect sitting.respond("undo") == [Mistake.no_undo.answer]
+    } else {
+      expect sitting.respond("undo").has("You take back your last move.")
+      undone += 1
+    }
+  }
+
+  var straight = start(seed, skill, first).0
+  for step in standing {
+    expect straight.respond("hint") == step.hint
+    var answer = type_move(edit straight, step.move)
+    if straight.is_finished() and undone > 0 {
+      answer.insert(
+        answer.size - 1,
+        "You took back {undone} move{if undone > 1 { "s" } else { "" }}.",
+      )
+    }
+
+    expect answer == step.answer
+  }
+
+  expect is_same(sitting, Session { ..straight, moves_taken_back: undone })
 }
