@@ -88,6 +88,7 @@ spec fn is_useful(print: [Spot], piece: Piece, wanted: [Need]) -> Bool {
 
 pub fn Game.new(take deal: Deal, first: Tailor) -> Game {
   claim result.deal == deal and result.turn == first
+  claim turns_left(result.bolt.offcuts) <= most_turns
   claim result.bolt.panels.is_empty()
     and is_permutation(pieces_of(result.bolt), [cloth.whole_bolt()])
 
@@ -382,7 +383,9 @@ pub fn Game.play(edit self, move: Move) {
 }
 
 // The most turns that these pieces could last: cut into single squares, and each of those taken.
-spec fn turns_left(offcuts: [Piece]) -> Int { offcuts.sum(piece => 2 * piece.area() - 1) }
+pub spec fn turns_left(offcuts: [Piece]) -> Int { offcuts.sum(piece => 2 * piece.area() - 1) }
+
+pub const most_turns = 2 * cloth.bolt_width * cloth.bolt_height - 1
 
 // Closes the orders that can't be finished any more, and then clears away what's of no use.
 fn tidy_up(edit bolt: Bolt, edit wanted: List<Need>, deal: Deal) {

@@ -3,7 +3,7 @@ import random
 import ./bolt { Taken }
 import ./cloth { Cut }
 import ./commands { Command, Request }
-import ./game { Game, Move, Pick }
+import ./game { Game, Move, Pick, most_turns, turns_left }
 import ./orders { Tailor }
 import ./picture { label }
 import ./report
@@ -24,7 +24,8 @@ const rules = """
 
 // How things stood before one of the player's moves. The generator is kept too, so that the same
 // move gets the same reply again.
-data Checkpoint { state: Game, rng: random.Rng }
+type Checkpoint { state: Game, rng: random.Rng }
+  claim @state.turn is :player and not @state.is_over()
 
 pub type Session {
   pub readonly state: Game,
@@ -41,8 +42,18 @@ pub type Session {
   // A list that's waiting is never stale: each of its choices is a legal take from this table.
   claim every move in @choices { @state.allows(move) and move.pick is not none }
 
+  // The duel comes to an end: each move that stands has used up some of the turns that the bolt
+  // had.
+  claim @earlier.size + turns_left(@state.bolt.offcuts) <= most_turns
+  claim every moves, point in @earlier {
+    moves + turns_left(point.state.bolt.offcuts) <= most_turns
+  }
+
 // Deals a duel, and returns it with what to print first.
 pub fn start(seed: Int, skill: Skill, first: Tailor) -> (Session, List<Text>) {
+  // There's nothing to take back yet, so a cut that Ama opens with stays.
+  claim succeeds and result.0.earlier.is_empty() and result.0.moves_taken_back == 0
+
   var state = Game(orders.deal(seed), first), rng = random.new(seed)
   told = if first is :rival { play_rival(edit state, skill, edit rng) } else { [] }
   session = Session { state, skill, rng }
@@ -90,6 +101,21 @@ pub fn Session.respond(edit self, line: Str) -> List<Text> {
     has_gained(old @state, @state, pick)
   }
 
+  // A move that's played can be taken back: how things stood before it is kept.
+  claim if Session.play_round called { has_moved_on(old self, self) }
+
+  // With a list waiting, `undo` only drops it. Otherwise it goes back a move, if there is one.
+  claim if asked is some(:undo) {
+    if (old @choices).is_empty() and not (old @earlier).is_empty() {
+      has_gone_back(old self, self)
+    } else {
+      identical(self, Session { ..old self, choices: [] })
+    }
+  }
+
+  // These answer at once, since they never wait for Ama's search.
+  claim if asked is some(:cuts | :preview(_) | :undo) { rival.choose never called }
+
   command =
     commands.parse(line) else return ["That isn't a command. Try \"cut A left 3\", or \"help\"."]
 
@@ -121,6 +147,27 @@ spec fn Session.could_mean(self, request: Request, move: Move) -> Bool {
     :pick_up(name) => @find(name) == move.at and move.cut is none
     :choose(number) => @choices.get(number - 1) == move
   }
+}
+
+// One more move stands, and its checkpoint has the table and the generator from before it.
+spec fn has_moved_on(before: Session, after: Session) -> Bool {
+  after.earlier.last() is some(point)
+    and identical(point.state, before.state)
+    and identical(point.rng, before.rng)
+    and identical(after.earlier[..after.earlier.size - 1], before.earlier[..])
+    and after.skill == before.skill
+    and after.moves_taken_back == before.moves_taken_back
+}
+
+// Everything is as it was before the last move that stood, apart from the count and any list.
+spec fn has_gone_back(before: Session, after: Session) -> Bool {
+  before.earlier.last() is some(point)
+    and identical(after.state, point.state)
+    and identical(after.rng, point.rng)
+    and identical(after.earlier[..], before.earlier[..before.earlier.size - 1])
+    and after.skill == before.skill
+    and after.choices.is_empty()
+    and after.moves_taken_back == before.moves_taken_back + 1
 }
 
 // The pick is the first panel that was taken between the two positions.
@@ -178,6 +225,10 @@ fn Session.moves_on(self, name: Str, cut: Cut?) -> List<Move> {
 
 // Plays the move if there's just one, and otherwise asks which to play.
 fn Session.play_or_ask(edit self, take moves: List<Move>) -> List<Text> {
+  proved require every move in moves {
+    @state.allows(move) and (moves.size == 1 or move.pick is not none)
+  }
+
   if moves is [only] { return @play_round(only) }
   @choices = moves
   [@prompt()]
@@ -185,6 +236,8 @@ fn Session.play_or_ask(edit self, take moves: List<Move>) -> List<Text> {
 
 // Tells what each of these moves would do, by playing it on a copy. They all make the same cut.
 fn Session.preview(self, moves: [Move]) -> List<Text> {
+  proved require not moves.is_empty() and every move in moves { @state.allows(move) }
+
   var lines = List<Text>()
   first = moves[0]
   if first.cut is some(cut) { lines.push(report.parts(@state.bolt.offcuts[first.at], cut)) }
@@ -229,6 +282,7 @@ fn Session.play_round(edit self, move: Move) -> List<Text> {
 
   claim if move.pick is some(pick) { has_gained(old @state, @state, pick) }
   claim @choices.is_empty()
+  claim has_moved_on(old self, self)
 
   @choices.clear()
   @earlier.push(Checkpoint { state: @state, rng: @rng })
