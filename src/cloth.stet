@@ -114,4 +114,16 @@ pub fn Piece.cuts(self) -> List<Cut> {
   cuts
 }
 
+// Lists each line that the piece can be cut along twice, once from either side.
+pub fn Piece.cuts_from_each_side(self) -> List<Cut> {
+  claim every cut: Cut { result.has(cut) == (0 < cut.depth < @extent(cut.side)) }
+
+  var cuts = List<Cut>()
+  for side in Side.all {
+    for depth in 1..@extent(side) { cuts.push(Cut { side, depth }) }
+  }
+
+  cuts
+}
+
 pub fn Piece.size_text(self) -> Text { "{@width}x{@height}" }

@@ -2,7 +2,7 @@
 part game_proofs
 
 import ./bolt { Bolt, Taken, pieces_of }
-import ./cloth { Cut, Piece, Side }
+import ./cloth { Cut, Piece }
 import ./fitting { CutCount, Spot, holds, is_within, matches }
 import ./layout { can_lay_out, can_supply }
 import ./orders { Deal, Garment, Need, Order, Panel, Tailor }
@@ -272,36 +272,150 @@ pub fn Game.moves(self) -> List<Move> {
 // Lists the moves that give the tailor on turn a panel, by offcut and then by side. Each cut is
 // measured from the side where its panel lies.
 pub fn Game.takes(self) -> List<Move> {
+  claim succeeds and every move in result { @is_named_take(move) }
+
+  // No panel that could be taken is left out, unless its twin is listed.
+  claim if succeeds {
+    every move: Move {
+      if @allows(move) and move.pick is some(pick) { lists_take(result, move.at, pick) }
+    }
+  }
+
   var takes = List<Move>()
-  for at, piece in @bolt.offcuts {
-    takes += @moves_for(at, none) catch :does_not_fit { [] }
-    for side in Side.all {
-      for depth in 1..piece.extent(side) {
-        cut = Cut { side, depth }
-        (strip, _) = piece.split(cut) else panic("the cut is within the piece")
-        takes += @moves_for(at, cut).filter(move => move.pick?.piece == strip)
+  for at in 0..@bolt.offcuts.size {
+    invariant every move in takes { @is_named_take(move) }
+    invariant every move: Move {
+      if move.at < at and @is_named_take(move) and move.pick is some(pick) {
+        lists_take(takes, move.at, pick)
       }
     }
+
+    takes += @takes_from(at)
+  }
+
+  prove every move: Move {
+    if @allows(move) and move.pick is some(pick) { lists_take(takes, move.at, pick) }
+  } by {
+    can_be_named(self, move)
   }
 
   takes
 }
 
+fn Game.takes_from(self, at: Size) -> List<Move> {
+  proved require at < @bolt.offcuts.size
+
+  claim succeeds and every move in result { @is_named_take(move) }
+  claim if succeeds {
+    every move: Move {
+      if move.at == at and @is_named_take(move) and move.pick is some(pick) {
+        lists_take(result, at, pick)
+      }
+    }
+  }
+
+  piece = @bolt.offcuts[at]
+  var takes = @moves_for(at, none) catch :does_not_fit { [] }
+  cuts = piece.cuts_from_each_side()
+  for done, cut in cuts {
+    invariant every move in takes { @is_named_take(move) }
+    invariant every move: Move {
+      if move.at == at
+          and @is_named_take(move)
+          and move.pick is some(pick)
+          and (move.cut is none or any line in cuts[..done] { move.cut == line }) {
+        lists_take(takes, at, pick)
+      }
+    }
+
+    (strip, _) = piece.split(cut) else panic("the cut is within the piece")
+    takes += @moves_for(at, cut).filter(move => move.pick?.piece == strip)
+  }
+
+  takes
+}
+
+// A legal move that takes the part on the side that its cut names, or else the whole offcut.
+spec fn Game.is_named_take(self, move: Move) -> Bool {
+  @allows(move)
+    and move.pick is some(pick)
+    and parts_of(@bolt.offcuts, move.at, move.cut).first() == pick.piece
+}
+
+spec fn lists_take(moves: [Move], at: Int, pick: Pick) -> Bool {
+  any move in moves {
+    move.at == at and move.pick is some(listed) and is_same_choice(listed, pick)
+  }
+}
+
 // What the tailor on turn could get, whether or not it would be wise.
 pub fn Game.chances(self) -> Chances {
-  in_reach = @takes().filter_map(move => move.pick?.need)
+  // A garment is listed just when a legal move takes a panel for it, and in the right list.
+  claim succeeds and every garment: Garment {
+    result.to_finish.has(garment) == any need: Need {
+      need.panel.garment == garment and @can_take(need) and @would_finish(need)
+    }
+  }
+
+  claim succeeds and every garment: Garment {
+    result.to_add_to.has(garment) == any need: Need {
+      need.panel.garment == garment and @can_take(need) and not @would_finish(need)
+    }
+  }
+
+  in_reach = @in_reach()
   last = in_reach.filter(need => @is_last_panel(need))
   others = in_reach.filter(need => not @is_last_panel(need))
+  prove every need in last { @can_take(need) and @would_finish(need) }
+  prove every need in others { @can_take(need) and not @would_finish(need) }
+  prove every need: Need {
+    if @can_take(need) { @is_last_panel(need) == @would_finish(need) }
+  }
+
   Chances { to_finish: garments_of(last), to_add_to: garments_of(others) }
 }
 
-// Its order lacks no other.
+// Lists the panels that the tailor on turn could take. One may stand for its twin.
+fn Game.in_reach(self) -> List<Need> {
+  claim succeeds and every need in result { @can_take(need) }
+  claim succeeds and every need: Need {
+    if @can_take(need) {
+      @wanted.has(need) and any listed in result { listed.order() == need.order() }
+    }
+  }
+
+  @takes().filter_map(move => move.pick?.need)
+}
+
+spec fn Game.can_take(self, need: Need) -> Bool {
+  opaque
+  any move: Move {
+    @allows(move) and move.pick is some(pick) and pick.need == need
+  }
+}
+
+// The tailor already holds every other panel of the garment.
+spec fn Game.would_finish(self, need: Need) -> Bool {
+  opaque
+  every panel: Panel {
+    if panel.garment == need.panel.garment and panel != need.panel {
+      is_held(@bolt.panels, Need { tailor: need.tailor, panel })
+    }
+  }
+}
+
 fn Game.is_last_panel(self, need: Need) -> Bool {
+  claim if @wanted.has(need) { result == @would_finish(need) }
+
   @wanted.all(other => other == need or other.order() != need.order())
 }
 
 // Lists each garment once, with the highest fee first.
 fn garments_of(needs: [Need]) -> List<Garment> {
+  claim every garment: Garment {
+    result.has(garment) == any need in needs { need.panel.garment == garment }
+  }
+
   Garment.all
     .filter(garment => needs.any(need => need.panel.garment == garment))
     .sorted_by(garment => -garment.fee)
