@@ -113,6 +113,13 @@ pub fn Session.respond(edit self, line: Str) -> List<Text> {
     }
   }
 
+  // `try` tells of the moves that the same words would play, on the table as it is.
+  claim before Session.preview(sitting, moves) {
+    identical(sitting, old self)
+      and asked is some(:preview(request))
+      and every move in moves { sitting.could_mean(request, move) }
+  }
+
   // These answer at once, since they never wait for Ama's search.
   claim if asked is some(:cuts | :preview(_) | :undo) { rival.choose never called }
 
@@ -284,11 +291,28 @@ fn Session.play_round(edit self, move: Move) -> List<Text> {
   claim @choices.is_empty()
   claim has_moved_on(old self, self)
 
+  // Nothing that was taken back has any bearing on how the round goes.
+  claim identical((@state, @rng), after_round(old @state, old @skill, old @rng, move))
+
   @choices.clear()
   @earlier.push(Checkpoint { state: @state, rng: @rng })
   var told = play(edit @state, move)
   if not @state.is_over() { told += play_rival(edit @state, @skill, edit @rng) }
   @show(told)
+}
+
+// Only claims call this. It says all that a round depends on.
+fn after_round(
+  take state: Game,
+  skill: Skill,
+  take rng: random.Rng,
+  move: Move,
+) -> (Game, random.Rng) {
+  proved require state.allows(move)
+
+  _ = play(edit state, move)
+  if not state.is_over() { _ = play_rival(edit state, skill, edit rng) }
+  (state, rng)
 }
 
 fn play_rival(edit state: Game, skill: Skill, edit rng: random.Rng) -> List<Text> {
