@@ -29,6 +29,28 @@ tail -n 1 transcript | grep -Eq "^(You win|Ama wins|It's a draw), "
 sum=$(sed -n 's/.*Of 162 squares, \([0-9]*\) became panels and \([0-9]*\) scraps\./\1 + \2/p' transcript)
 [ $(($sum)) -eq 162 ]
 
+# The same duel, with each move made, taken back and made again, ends the same way. The last move
+# ends the program, so it's only made once. `moves` has a line for each, such as "cut B top 3,1".
+sed -n -e 's/^Hint: \([^,.]*\).*/\1/p' -e 's/^Which will you take.*/1/p' transcript |
+  awk '$0 == "1" { printf ",1"; next } { printf "%s%s", (NR > 1 ? "\n" : ""), $0 } END { print "" }' > moves
+undone=$(($(wc -l < moves) - 1))
+sed '$!s/.*/&,undo,&/' moves | tr , '\n' | "$PROGRAM" --seed 3 --rival master > redone
+{
+  tail -n 2 transcript | head -n 1
+  echo "You took back $undone moves."
+  tail -n 1 transcript
+} > expected
+tail -n 3 redone | cmp - expected
+
+# Planning never waits for the master, whose search takes far longer than the 10 ms allowed for each.
+{
+  echo 'cut A left 4'
+  yes 'cuts,try A top 2' | head -n 1000 | tr , '\n'
+  yes undo | head -n 1000
+} | timeout 30 "$PROGRAM" --seed 3 --rival master > planned
+[ "$(grep -c '^That cuts the' planned)" -eq 1000 ]
+[ "$(grep -c "There's no move to take back" planned)" -eq 999 ]
+
 # A line of 20 MB and a flood of mistakes are each answered, and the duel goes on.
 {
   head -c 20000000 /dev/zero | tr '\0' x
