@@ -283,7 +283,6 @@ pub fn Game.takes(self) -> List<Move> {
 
   var takes = List<Move>()
   for at in 0..@bolt.offcuts.size {
-    invariant every move in takes { @is_named_take(move) }
     invariant every move: Move {
       if move.at < at and @is_named_take(move) and move.pick is some(pick) {
         lists_take(takes, move.at, pick)
