@@ -47,11 +47,21 @@ from cloth of its own. A 4x4 can give two `2x4↕`, but a 3x6 can't. Each order 
 two open orders may be counting on the same cloth.
 
 A tip: a strip that's one cut from a panel will be spoiled or taken before you get back to it. Look
-for a cut that leaves you two such chances, and leaves her none.
+for a cut that leaves you two such chances, and leaves her none. `try` shows what a cut leaves her:
+
+    That cuts the 6x6 into 3x6 and 3x6.
+    You would take nothing.
+      Your trousers order would be lost.
+      Ama could then finish: headwrap.
+      Ama could then take a panel for: shirt, kaftan, blouse.
+
+You can `undo` all the way back to your first turn, and the same move gets the same reply again. The
+verdict says how many moves you took back.
 
 ## What's proved
 
-These hold for every deal and every run of play.
+These hold for every deal and every run of play. Those about cloth, fees and coming to an end speak
+of the moves that stand, which are the ones that you haven't taken back and Ama's replies to them.
 
 **The cloth**
 - A cut runs from edge to edge, and its two parts cover just the piece that was cut.
@@ -85,8 +95,9 @@ These hold for every deal and every run of play.
 
 **What you type.** These start from the command that a line was read as. Reading it is only tested.
 - It's your turn whenever a line is read.
-- A line that doesn't ask for a legal move changes nothing, unless it's `quit`: not the table, the
-  turn, a list of choices that's waiting, or what Ama will do.
+- A line that doesn't ask for a legal move changes nothing, unless it's `undo` or `quit`: not the
+  table, the turn, a list of choices that's waiting, what Ama will do, or what you can take back.
+  That goes for `cuts` and `try` too.
 - A line that does ask for one has it played, or else has its choices listed while the table waits.
   The list has all that you could take, except that twin panels, such as two sleeves, may share a
   line.
@@ -94,26 +105,49 @@ These hold for every deal and every run of play.
   the offcut that is, if any, is worked out correctly. The words of the list, and the numbers that
   are printed beside them, are only tested.
 
+**Planning, and taking back**
+- The moves that are found for `cuts` are legal, and each takes the part on the side that it names,
+  or the whole offcut. No piece that you could take is missed for any panel, except that twin panels
+  may share a move. Sorting and printing them is only tested.
+- On any table, a garment is among the chances of the tailor on turn exactly when a legal move takes
+  a panel for it. It counts as one to finish exactly when they hold all of its other panels.
+- `try` looks only at legal moves that its words could mean. That it covers each choice, finds Ama's
+  chances on the table that the move leaves, and words it all rightly, is only tested.
+- `undo` brings back the very table, turn and source of Ama's luck that were there before your last
+  move that stands, leaves no list waiting, and adds one to the count. If a list is waiting, it only
+  drops the list. If none of your moves stands, it changes nothing. What it prints, and the count in
+  the verdict, are only tested.
+- How a round goes depends only on the table, your move, Ama's level and that source of luck. So a
+  move that was taken back has no bearing on it.
+- However much you undo, there's a limit to how many moves can stand.
+- `cuts`, `try` and `undo` never run Ama's search.
+
 ## What's only tested
 
 - A slow, separate referee follows whole random duels. After each turn it checks the moves that Ama
   has to choose from, the table, and the turn's report, both order books and each offcut's values as
   they're printed. At the end it checks the verdict. It decides which orders are lost by trying
   straight cuts, which is also compared with the layouts for each garment on offcuts up to 10x9.
+- The referee also works out what `cuts` should print at each of your turns in random duels, and what
+  `try` should print for several moves and their choices. Every line of `cuts` is followed, to check
+  that it gives the piece that it names.
+- Random duels with `undo`, `cuts` and `try` mixed in are typed again with only the moves that stand,
+  to check that the hints and the answers are the same, apart from the count. The script also takes
+  back and repeats its moves against the master.
 - The picture of every position in random duels is compared with a second way to draw it.
 - Whole duels are typed in, to check that each round prints the new table, both tailors' turns, and
   the prompt or the verdict, and that Ama plays at the level that was chosen. The answers to `look`,
   `value` and `hint` are checked at each turn of random duels.
 - In random duels, every line of every list of choices is tried, and every hint that takes a panel
   is followed, to check that the lines differ and that each gives the piece that it names.
-- The table, the values and each turn's report fit in 80 columns, even when both tailors crowd the
-  table with offcuts.
+- The table, the values, each turn's report, `cuts` and `try` fit in 80 columns, even when both
+  tailors crowd the table with offcuts.
 - The count of cuts and Ama's search are compared with trying everything.
 - The deal, the commands, the options and the exit codes are tested by examples and generated input,
   and a script plays the built program.
 
 ## What's checked as it runs
 
-Playing a move and listing the moves are proved never to panic. The rest of the program isn't.
-There, an overflow, an index that's out of range or a broken `require` would stop it, and so would
-Ama's search if it came back with no move.
+Playing a move and listing the moves that Ama chooses from are proved never to panic. The rest of
+the program isn't. There, an overflow, an index that's out of range or a broken `require` would stop
+it, and so would Ama's search if it came back with no move.
