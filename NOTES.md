@@ -1,5 +1,14 @@
 # Notes
 
+## Open question
+**What should a size do that's both narrower and shorter than its offcut, such as `B 4x2` on a 6x6?**
+The ticket "Let me cut by size" asks for a piece from the top left corner, and doesn't list this
+among its refusals. But that piece needs a cut that stops halfway, or two cuts in one turn, and
+SPEC.md and rule 1 below allow only one cut, from edge to edge. Cutting just a 6x2 or a 4x6 would
+break rule 19. So it's refused, at no cost, with `B is 6x6, so it can't be cut to 4x2.` and then
+`A cut runs right across, so keep the whole width or the whole height.` To allow it, the owner would
+have to change the rule of one straight cut a turn.
+
 ## Rules that must always hold
 The rules about cloth, fees and coming to an end speak of the moves that stand: those that I haven't
 taken back, and Ama's replies to them.
@@ -27,6 +36,8 @@ taken back, and Ama's replies to them.
     I took back.
 17. What `try` says is true of that move, and misses none of Ama's chances.
 18. `cuts` misses no panel that I could take, and each line gets me the piece that it names.
+19. The piece that a cut by size cuts off has just the size that I typed.
+20. What `try` says of a cut by size is what that cut then does.
 
 ## Other rules
 - The rival is always the computer. There's no game for two people.
@@ -48,9 +59,16 @@ taken back, and Ama's replies to them.
   `right`, `top` or `bottom`, as it lies in the picture. So does a hint that takes a panel by such a
   cut, even if no list would follow, and so do `cuts` and "You would take". Other parts, an offcut
   that's picked up, and the reports "You take" and "Ama takes" give only the size.
-- Choices for the part on the side that the player typed come first.
+- Choices for the part on the side that the player typed come first, or after a cut by size, those
+  for the top left part.
+- A cut by size is the cut from the left or the top that gives that size, and is reported as one.
+  The size is never turned, and needn't fit an order. The offcut's own size means `take`. `cuts` and
+  hints still name a side.
+- A size is digits, `x` and digits, with no sign or spaces. One that's wider or taller than the
+  offcut, or has a side of 0, is refused, however many digits it has. The refusal gives it without
+  leading zeros.
 - A cut may leave out the word `cut` only if it then starts with one or two letters, as a label has.
-  So `cut left 3` isn't a command, and gets an example of one.
+  So `cut left 3` and `cut 6x2` aren't commands, and get an example of one.
 - A mistyped or impossible command doesn't use up the turn, and a hint doesn't change Ama's play.
 - `cuts` names a cut from the side where its panel lies, and twin panels share a line. It sorts by
   highest fee, then the panel's place in its order, then offcut, then left, right, top, bottom.
