@@ -19,6 +19,12 @@ pub type Side = left | right | top | bottom
 // A cut that takes a strip `depth` squares deep off one side of a piece.
 pub data Cut { side: Side, depth: Int }
 
+// A size that's asked for, which no piece need have.
+pub data Dimensions { width: Int, height: Int }
+
+// Why a piece can't be cut to a size.
+pub type Misfit = out_of_range | needs_two_cuts
+
 pub fn whole_bolt() -> Piece { Piece { x: 0, y: 0, width: bolt_width, height: bolt_height } }
 
 pub fn Piece.area(self) -> Int { @width * @height }
@@ -72,6 +78,18 @@ spec fn is_strip(strip: Piece, piece: Piece, cut: Cut) -> Bool {
     :right => is_full_height and strip.x + strip.width == piece.x + piece.width
     :top => is_full_width and strip.y == piece.y
     :bottom => is_full_width and strip.y + strip.height == piece.y + piece.height
+  }
+}
+
+// Returns the cut that frees a part of this size from the top left corner, or none if the piece
+// has that size already.
+pub fn Piece.cut_to(self, size: Dimensions) -> Cut? {
+  if not (1 <= size.width <= @width and 1 <= size.height <= @height) { fail Misfit.out_of_range }
+  match (size.width == @width, size.height == @height) {
+    (true, true) => none
+    (true, false) => Cut { side: :top, depth: size.height }
+    (false, true) => Cut { side: :left, depth: size.width }
+    (false, false) => fail Misfit.needs_two_cuts  // A cut can't stop halfway across.
   }
 }
 

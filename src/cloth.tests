@@ -23,3 +23,18 @@ test "the list of cuts has every inner line once" (piece: Piece) {
   expect lines.size == piece.cuts().size
   expect lines.size == piece.width - 1 + piece.height - 1
 }
+
+test "a size that keeps the width is cut off the top, and one that keeps the height off the left" {
+  expect sample.cut_to(Dimensions { width: 5, height: 1 }) == Cut { side: :top, depth: 1 }
+  expect sample.cut_to(Dimensions { width: 4, height: 4 }) == Cut { side: :left, depth: 4 }
+  expect sample.cut_to(Dimensions { width: 5, height: 4 }) is none
+}
+
+test "a size has to lie within the piece, without being turned" {
+  (width, height) = each((6, 4), (5, 5), (4, 5), (0, 4), (5, 0), (0, 0), (-1, 4), (6, 1))
+  expect sample.cut_to(Dimensions { width, height }) fails :out_of_range
+}
+
+test "no one cut gives a size that's both narrower and shorter" {
+  expect sample.cut_to(Dimensions { width: each(1..5), height: each(1..4) }) fails :needs_two_cuts
+}
