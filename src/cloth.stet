@@ -93,6 +93,18 @@ pub fn Piece.cut_to(self, size: Dimensions) -> Cut? {
   }
 }
 
+// The strip that's cut off, or with no cut the whole piece, has just this size, and is in the
+// piece's top left corner.
+pub spec fn frees_corner(piece: Piece, cut: Cut?, size: Dimensions) -> Bool {
+  line = cut else return has_size(piece, size)
+  (strip, _) = piece.split(line) else return false
+  strip.x == piece.x and strip.y == piece.y and has_size(strip, size)
+}
+
+spec fn has_size(piece: Piece, size: Dimensions) -> Bool {
+  piece.width == size.width and piece.height == size.height
+}
+
 // Says which half of this piece the part is, or none if it isn't a half.
 pub fn Piece.which_half(self, part: Piece) -> Side? {
   claim every side: Side { (result == side) == is_half(part, self, side) }

@@ -1,5 +1,5 @@
 // Reads a line that the player typed.
-import ./cloth { Cut, Side }
+import ./cloth { Cut, Dimensions, Side }
 
 // An offcut is named by its label, in capitals. Whether there is such an offcut isn't known here.
 pub type Command =
@@ -15,11 +15,20 @@ pub type Command =
   | blank
 
 // A move as the player types it. It may leave a choice of what to take, or be refused.
-pub type Request = cut(label: Text, Cut) | pick_up(label: Text) | choose(Int)
+pub type Request =
+  | cut(label: Text, Cut)
+  | cut_to(label: Text, TypedSize)
+  | pick_up(label: Text)
+  | choose(Int)
+
+// A size may have any number of digits. If a side is too long for an Int, there's only the text to
+// refuse it by.
+pub data TypedSize { text: Text, dimensions: Dimensions? }
 
 pub const summary = """
   Commands (a side may be just its first letter, and "cut" may be left out):
     cut A left 3   cut a strip 3 deep off offcut A's left, right, top or bottom
+    cut B 6x2      cut a piece 6 wide and 2 high from offcut B's top left corner
     take B         pick up an offcut that fits as it lies, in place of a cut
     value B        list all that an offcut could give to each order book
     cuts           list the moves that would give you a panel now
@@ -58,12 +67,36 @@ fn parse_request(words: [Str]) -> Request? {
     ["take", label] => :pick_up(try parse_label(label))
     ["cut", label, side, depth] => parse_cut(label, side, depth)
     [label, side, depth] if label.size <= longest_label => parse_cut(label, side, depth)
+    ["cut", label, size] => parse_cut_to(label, size)
+    [label, size] if label.size <= longest_label => parse_cut_to(label, size)
     else => none
   }
 }
 
 fn parse_cut(label: Str, side: Str, depth: Str) -> Request? {
   :cut(try parse_label(label), Cut { side: try parse_side(side), depth: try depth.to_int() })
+}
+
+fn parse_cut_to(label: Str, size: Str) -> Request? {
+  :cut_to(try parse_label(label), try parse_size(size))
+}
+
+fn parse_size(word: Str) -> TypedSize? {
+  (before, after) = word.cut('x')
+  width = try significant_digits(before)
+  height = try significant_digits(try after)
+  TypedSize { text: "{width}x{height}", dimensions: parse_dimensions(width, height) }
+}
+
+fn parse_dimensions(width: Str, height: Str) -> Dimensions? {
+  Dimensions { width: try width.to_int(), height: try height.to_int() }
+}
+
+// Returns a number without its leading zeros, or none if the word isn't just digits.
+fn significant_digits(word: Str) -> Str? {
+  if word.is_empty() or not word.bytes.all(byte => byte.is_digit()) { return none }
+  digits = word.trim_start_chars("0")
+  if digits.is_empty() { "0" } else { digits }
 }
 
 fn parse_label(word: Str) -> Text? {

@@ -2,7 +2,7 @@
 import random
 import ./bolt { Taken }
 import ./cloth { Cut }
-import ./commands { Command, Request }
+import ./commands { Command, Request, TypedSize }
 import ./game { Game, Move, Pick, most_turns, turns_left }
 import ./orders { Tailor }
 import ./picture { label }
@@ -151,6 +151,9 @@ spec fn Session.is_asked_for(self, command: Command?, move: Move) -> Bool {
 spec fn Session.could_mean(self, request: Request, move: Move) -> Bool {
   @state.allows(move) and match request {
     :cut(name, cut) => @find(name) == move.at and move.cut == cut
+    :cut_to(name, typed) => @find(name) == move.at
+      and typed.dimensions is some(size)
+      and cloth.frees_corner(@state.bolt.offcuts[move.at], move.cut, size)
     :pick_up(name) => @find(name) == move.at and move.cut is none
     :choose(number) => @choices.get(number - 1) == move
   }
@@ -211,9 +214,25 @@ type Refused { answer: List<Text> }
 fn Session.moves_for(self, request: Request) -> List<Move> {
   match request {
     :cut(name, cut) => @moves_on(name, cut)
+    :cut_to(name, size) => @moves_on(name, @cut_for(name, size))
     :pick_up(name) => @moves_on(name, none)
     :choose(number) if 1 <= number <= @choices.size => [@choices[number - 1]]
     :choose(number) => fail Refused { answer: ["There's no choice {number}.", @prompt()] }
+  }
+}
+
+// Returns the cut that a size stands for, or none if it's the offcut's own size.
+fn Session.cut_for(self, name: Str, typed: TypedSize) -> Cut? {
+  offcut = @state.bolt.offcuts[@find(name) else fail Refused { answer: no_such_offcut(name) }]
+  refusal = "{name} is {offcut.size_text()}, so it can't be cut to {typed.text}."
+  size = typed.dimensions else fail Refused { answer: [refusal] }
+  offcut.cut_to(size) catch misfit {
+    match misfit {
+      :out_of_range => fail Refused { answer: [refusal] }
+      :needs_two_cuts => fail Refused {
+        answer: [refusal, "A cut runs right across, so keep the whole width or the whole height."],
+      }
+    }
   }
 }
 

@@ -28,6 +28,12 @@ table Mistake | line: Str      | answer: Str {
   on_the_edge | "b l 5"        | "B is 5x9, so that cut would miss it. Leave some cloth on both sides."
   negative    | "b t -1"       | "B is 5x9, so that cut would miss it. Leave some cloth on both sides."
   no_fit      | "take b"       | "B is 5x9, and doesn't fit any of your orders as it lies."
+  no_source   | "q 0x2"        | "There's no offcut Q on the table."
+  own_size    | "b 5x9"        | "B is 5x9, and doesn't fit any of your orders as it lies."
+  too_wide    | "b 6x9"        | "B is 5x9, so it can't be cut to 6x9."
+  too_tall    | "B 5X10"       | "B is 5x9, so it can't be cut to 5x10."
+  turned      | "b 9x5"        | "B is 5x9, so it can't be cut to 9x5."
+  no_height   | "b 05x00"      | "B is 5x9, so it can't be cut to 5x0."
   no_undo     | "undo"         | "There's no move to take back."
   no_choice   | "1"            | "There's no choice 1.\nYour cut?"
 }
@@ -46,6 +52,22 @@ test "trying a move that would be refused gets the same refusal" {
   expect is_same(sitting, with_a_strip())
 }
 
+test "a size that would need two cuts is refused, even if it fits an order" {
+  var sitting = with_a_strip()
+  expect sitting.respond(each("b 2x5", "try b 2x5")) == [
+    "B is 5x9, so it can't be cut to 2x5.",
+    "A cut runs right across, so keep the whole width or the whole height.",
+  ]
+  expect is_same(sitting, with_a_strip())
+}
+
+test "a size is refused in the same words however long it is" {
+  var sitting = with_a_strip()
+  size = each("9223372036854775807x9", "5x9223372036854775808", "18446744073709551621x2")
+  expect sitting.respond("b {size}") == ["B is 5x9, so it can't be cut to {size}."]
+  expect is_same(sitting, with_a_strip())
+}
+
 test "a list of choices is still waiting after a mistake or a question" {
   var sitting = with_a_strip()
   list = sitting.respond("b top 2")
@@ -54,6 +76,10 @@ test "a list of choices is still waiting after a mistake or a question" {
   _ = sitting.respond(
     each("sew it", "cut Q left 1", "b l 5", "take b", "0", "3", "-9223372036854775808")
   )
+  for line in ["b 6x9", "b 0x9", "b 2x5", "b 5x9", "q 5x2", "try b 2x9"] {
+    _ = sitting.respond(line)
+  }
+
   _ = sitting.respond(each("try 1", "try 3", "try a l 3", "try b b 2"))
   _ = sitting.respond(each("value Q", "value b", "cuts", "hint", "look", "help"))
   expect is_same(sitting, waiting) and sitting.respond("") == list
@@ -738,6 +764,9 @@ test "taking back a choice doesn't bring back its list" {
 
 test "the help lists the commands" {
   expect answer_to(21, "help").ends_with("""
+      cut A left 3   cut a strip 3 deep off offcut A's left, right, top or bottom
+      cut B 6x2      cut a piece 6 wide and 2 high from offcut B's top left corner
+      take B         pick up an offcut that fits as it lies, in place of a cut
       value B        list all that an offcut could give to each order book
       cuts           list the moves that would give you a panel now
       try A left 3   see what a move would do, and what Ama could take next
@@ -802,4 +831,112 @@ test "a duel runs as if I'd typed only the moves that stand" (seed: Int, first: 
   }
 
   expect is_same(sitting, Session { ..straight, moves_taken_back: undone })
+}
+
+// Returns what the last of these lines says below the table.
+fn news_after(seed: Int, lines: Str) -> Text { news(after_typing(seed, lines).1) }
+
+fn news(answer: [Text]) -> Text {
+  gap = answer.find_last_where(line => line.is_empty()) else panic("no table")
+  answer[gap + 1..].join("\n")
+}
+
+test "a cut by size is reported as a cut from the top or the left" {
+  expect news_after(7, "cut A 6x9,cut B 6x2") == """
+    You cut 2 off the top of the 6x6.
+    You take the 6x2 as the band of the sash.
+      Your sash order is finished, and earns 5!
+    Ama cuts 2 off the left of the 6x3.
+    Ama takes the 2x3 as the left sleeve of the shirt.
+    Your cut?
+    """
+  expect news_after(7, "a 6x9,b 6x6,b 6x,b 6 x 2,cut b 6x2x1,b -6x2,cut 6x2,c 3x3@,b 2x6") == """
+    You cut 2 off the left of the 6x6.
+    You take the 2x6 as the band of the sash.
+      Your sash order is finished, and earns 5!
+    Ama cuts 2 off the left of the 6x3.
+    Ama takes the 2x3 as the left sleeve of the shirt.
+    Your cut?
+    """
+}
+
+test "the size that I cut needn't fit an order" {
+  expect news_after(12, "A 18X4") == """
+    You cut 4 off the top of the 18x9.
+    Ama cuts 2 off the top of the 18x4.
+    Your cut?
+    """
+}
+
+test "the piece that I named is the first choice, and the list waits through refused sizes" {
+  var (sitting, list) = after_typing(7, "a 6x9,c 3x3")
+  expect offers(sitting)
+    == ["the left 3x3 as the back of the waistcoat", "the right 3x3 as the back of the waistcoat"]
+  expect sitting.respond("b 7x6") == ["B is 6x6, so it can't be cut to 7x6."]
+  expect sitting.respond("b 6x7") == ["B is 6x6, so it can't be cut to 6x7."]
+  expect sitting.respond("try b 0x6") == ["B is 6x6, so it can't be cut to 0x6."]
+  expect sitting.respond("cut E 6x2") == ["There's no offcut E on the table."]
+  expect sitting.respond("") == list
+  expect news(sitting.respond("2")) == """
+    You cut 3 off the left of the 6x3.
+    You take the 3x3 as the back of the waistcoat.
+    Ama cuts 4 off the top of the 12x9.
+    Your cut?
+    """
+}
+
+test "I can try a cut by size, and take one back" {
+  var sitting = opened(7, "a 6x9")
+  expect sitting.respond("try b 6x3").join("\n") == """
+    That cuts the 6x6 into 6x3 and 6x3.
+    You would take nothing.
+      Ama could then take a panel for: shirt, kaftan, blouse.
+    """
+  expect sitting.respond("try cut c 3x3").join("\n") == """
+    That cuts the 6x3 into 3x3 and 3x3.
+    You would take the left 3x3 as the back of the waistcoat.
+      Ama could then take a panel for: shirt, blouse.
+    You would take the right 3x3 as the back of the waistcoat.
+      Ama could then take a panel for: shirt, kaftan, blouse.
+    """
+  expect sitting.respond("try b 6x2").join("\n") == """
+    That cuts the 6x6 into 6x2 and 6x4.
+    You would take the 6x2 as the band of the sash.
+      Your sash order would be finished, and earn 5.
+      Ama could then take a panel for: shirt, kaftan, blouse.
+    """
+
+  by_size = sitting.respond("b 6x2")
+  expect sitting.respond("undo").has("You take back your last move.")
+  expect sitting.respond("b t 2") == by_size
+}
+
+test "a whole duel can be played by size, with an offcut's own size to pick it up" {
+  typed = """
+    cut B 2x4,1,cut B 2x5,cut B 14x2,cut C 4x2,cut B 4x2,cut B 5x2,1,cut B 5x2,cut C 1x5,cut A 6x2
+    cut C 1x3,cut A 1x5,cut C 1x2
+    """
+  var sitting = start(28, :journeyman, :rival).0, told = List<Text>()
+  for line in typed.split_in(ascii_set(",\n")) { told += sitting.respond(line) }
+
+  expect told.filter(line => line.starts_with("You ")).join("\n") == """
+    You cut 4 off the top of the 2x9.
+    You take the 2x4 as the body of the dress.
+    You take the 2x5 as the cloth of the headwrap.
+    You cut 2 off the top of the 14x4.
+    You cut 4 off the left of the 14x2.
+    You take the 4x2 as the left front of the waistcoat.
+    You cut 4 off the left of the 14x2.
+    You take the 4x2 as the right front of the waistcoat.
+    You cut 5 off the left of the 10x2.
+    You take the 5x2 as the left leg of the trousers.
+    You take the 5x2 as the right leg of the trousers.
+    You cut 1 off the left of the 2x5.
+    You cut 2 off the top of the 6x5.
+    You cut 1 off the left of the 2x3.
+    You cut 1 off the left of the 5x5.
+    You cut 2 off the top of the 1x5.
+    You take the 1x3 as the collar of the dress.
+    """
+  expect told.last() == "It's a draw, at 32 each."
 }
