@@ -548,6 +548,16 @@ fn mirrored(cut: Cut, piece: cloth.Piece) -> Cut {
   Cut { side, depth: piece.extent(side) - cut.depth }
 }
 
+// A referee who joins a duel that's under way.
+fn referee_for(state: Game) -> Referee {
+  Referee {
+    deal: state.deal,
+    turn: state.turn,
+    table: state.bolt.offcuts.map(piece => rect(piece)),
+    held: state.bolt.panels.map(taken => taken.need),
+  }
+}
+
 test "try tells of a move, and of each choice's number, as the referee sees it" (
   seed: Int,
   first: Tailor,
@@ -555,12 +565,7 @@ test "try tells of a move, and of each choice's number, as the referee sees it" 
   var sitting = session.start(seed, :apprentice, first).0, rng = random.new(seed)
   while not sitting.is_finished() {
     state = copy sitting.state
-    referee = Referee {
-      deal: orders.deal(seed),
-      turn: :player,
-      table: state.bolt.offcuts.map(piece => rect(piece)),
-      held: state.bolt.panels.map(taken => taken.need),
-    }
+    referee = referee_for(state)
 
     // The last move that's tried is played.
     for round in 1..=4 {
@@ -574,6 +579,46 @@ test "try tells of a move, and of each choice's number, as the referee sees it" 
       if blocks.size == 1 { continue }
       for index, block in blocks { expect sitting.respond("try {index + 1}") == heading + block }
       if round == 4 { _ = sitting.respond("{rng.below(blocks.size) + 1}") }
+    }
+  }
+}
+
+test "a cut by size frees just that corner, and does what try said it would" (
+  seed: Int,
+  first: Tailor,
+) {
+  var sitting = session.start(seed, :apprentice, first).0, rng = random.new(seed)
+  while not sitting.is_finished() {
+    state = copy sitting.state
+    referee = referee_for(state)
+    move = random_move(state, edit rng)
+    Outcome { from, parts, .. } = outcome_of(state, move)
+    corner = parts[0]
+    line = "{label(move.at)} {corner.size()}"
+    cut = cut_for(corner, from)
+
+    // The referee's choices for the corner come first.
+    choices = referee.outcomes()
+      .keys()
+      .filter(outcome => outcome.from == from and outcome.parts == parts)
+      .sorted_by(outcome => outcome.taken?.0 != corner)
+    heading = referee.preview(from, cut).0
+    expect sitting.respond("try {line}")
+      == heading + choices.flat_map(outcome => referee.forecast(outcome))
+
+    var answer = sitting.respond(line)
+    chosen = rng.below(choices.size)
+    if choices.size > 1 { answer = sitting.respond("{chosen + 1}") }
+
+    outcome = choices[chosen]
+    var after = copy referee
+    after.apply(outcome)
+    told = news(referee, cut, outcome, after)
+    gap = answer.find_last_where(row => row.is_empty()) else panic("no table is shown")
+    expect answer[gap + 1..].first_items(told.size) == told
+    if outcome.taken is some((part, need)) {
+      taken = sitting.state.bolt.panels[state.bolt.panels.size]
+      expect rect(taken.piece) == part and taken.need == need
     }
   }
 }

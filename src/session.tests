@@ -940,3 +940,31 @@ test "a whole duel can be played by size, with an offcut's own size to pick it u
     """
   expect told.last() == "It's a draw, at 32 each."
 }
+
+test "every size is refused at no cost, or goes just as the same move by side does" (seed: Int) {
+  var rng = random.new(seed)
+  for turn in turns_of(seed) {
+    at = rng.below(turn.state.bolt.offcuts.size)
+    offcut = turn.state.bolt.offcuts[at]
+    var same_move = Map.of_pairs([(offcut.size_text(), "take {label(at)}")])
+    for w in 1..offcut.width { same_move["{w}x{offcut.height}"] = "{label(at)} left {w}" }
+    for h in 1..offcut.height { same_move["{offcut.width}x{h}"] = "{label(at)} top {h}" }
+
+    for width in 0..=offcut.width + 1 {
+      for height in 0..=offcut.height + 1 {
+        size = "{width}x{height}"
+        var by_size = copy turn, by_side = copy turn
+        for prefix in ["try ", ""] {
+          answer = by_size.respond("{prefix}{label(at)} {size}")
+          if same_move.get(size) is some(line) {
+            expect answer == by_side.respond("{prefix}{line}")
+          } else {
+            expect answer[0] == "{label(at)} is {offcut.size_text()}, so it can't be cut to {size}."
+          }
+
+          expect is_same(by_size, by_side)
+        }
+      }
+    }
+  }
+}
