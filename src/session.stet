@@ -120,6 +120,17 @@ pub fn Session.respond(edit self, line: Str) -> List<Text> {
       and every move in moves { sitting.could_mean(request, move) }
   }
 
+  // A line leads to the same moves, in the same order, whether it's tried or played.
+  claim before Session.preview(sitting, moves) {
+    asked is some(:preview(request)) and moves == sitting.moves_for(request)
+  }
+
+  claim before Session.play_or_ask(sitting, moves) {
+    identical(sitting, old self)
+      and asked is some(:play(request))
+      and moves == sitting.moves_for(request)
+  }
+
   // These answer at once, since they never wait for Ama's search.
   claim if asked is some(:cuts | :preview(_) | :undo) { rival.choose never called }
 
