@@ -85,7 +85,9 @@ spec fn is_strip(strip: Piece, piece: Piece, cut: Cut) -> Bool {
 // has that size already.
 pub fn Piece.cut_to(self, size: Dimensions) -> Cut? {
   // It's the only way to get that corner, and a size is refused only if there's no way.
-  claim every cut: Cut? { frees_corner(self, cut, size) == (succeeds and result == cut) }
+  claim every cut: Cut? {
+    frees_corner(self, cut, size) == (succeeds and result == cut)
+  }
 
   if not (1 <= size.width <= @width and 1 <= size.height <= @height) { fail Misfit.out_of_range }
   match (size.width == @width, size.height == @height) {

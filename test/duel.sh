@@ -62,6 +62,20 @@ tail -n 3 redone | cmp - expected
 [ "$(grep -c 'that cut would miss' flood)" -eq 100000 ]
 grep -q 'You cut 4 off the left of the 18x9' flood
 
+# So are sizes of 20 MB, and a flood of sizes that one cut can't give.
+{
+  printf 'cut A '
+  head -c 20000000 /dev/zero | tr '\0' 9
+  echo x9
+  yes 'cut A 4x2' | head -n 100000
+  printf 'cut A 4x'
+  head -c 20000000 /dev/zero | tr '\0' 0
+  echo 9
+} | "$PROGRAM" --seed 3 > sizes
+[ "$(grep -c "^A is 18x9, so it can't be cut to 9999" sizes)" -eq 1 ]
+[ "$(grep -c "^A is 18x9, so it can't be cut to 4x2" sizes)" -eq 100000 ]
+grep -q 'You cut 4 off the left of the 18x9' sizes
+
 # Input that can't be read, such as a folder, exits with 1.
 status=0
 "$PROGRAM" --seed 3 < . > unread 2> complaint || status=$?
