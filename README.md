@@ -18,14 +18,19 @@ UTF-8 and 80 columns.
 | Type | To |
 |-|-|
 | `cut A left 3`, or `a l 3` | cut a strip 3 deep off offcut A's `left`, `right`, `top` or `bottom` |
+| `cut B 6x2`, or `b 6x2` | cut a piece 6 wide and 2 high from offcut B's top left corner |
 | `take B` | pick up an offcut that fits as it lies, in place of a cut |
 | `1`, `2` … | choose, when a cut gives you more than one panel to take |
 | `value B` | list all that an offcut could give to each order book |
 | `cuts` | list every move that would give you a panel now |
-| `try A left 3`, `try take B`, `try 2` | see what a move would do, and what Ama could take next |
+| `try A left 3`, `try B 6x2`, `try take B`, `try 2` | see what a move would do, and what Ama could take next |
 | `undo` | take back your last move and Ama's reply, or drop a list of choices |
 | `hint` | see what Ama would do in your place |
 | `look`, `help`, `quit` | show the table, show the rules, or leave |
+
+A cut by size is still one straight cut, so it has to keep the offcut's whole width or its whole
+height. A 6x6 can be cut to `6x2` or `2x6`, but not to `4x2`, which takes two turns. The size is
+never turned for you, and the offcut's own size means `take`.
 
 If a cut halves an offcut, the choices and the hint say which half they mean, as it lies in the
 picture: `the top 3x3 as the back of the waistcoat`.
@@ -101,6 +106,10 @@ of the moves that stand, which are the ones that you haven't taken back and Ama'
 - A line that does ask for one has it played, or else has its choices listed while the table waits.
   The list has all that you could take, except that twin panels, such as two sleeves, may share a
   line.
+- A cut by size is played only as the one straight cut that frees a piece of just that width and
+  height from the offcut's top left corner, or as a pick-up if that's the offcut's own size. If
+  that's a legal move it's accepted, and any other size changes nothing. The words of a refusal, and
+  that the choices for that piece come first, are only tested.
 - Each choice that's waiting is legal, and typing its number gets you its very piece. Which half of
   the offcut that is, if any, is worked out correctly. The words of the list, and the numbers that
   are printed beside them, are only tested.
@@ -111,7 +120,8 @@ of the moves that stand, which are the ones that you haven't taken back and Ama'
   may share a move. Sorting and printing them is only tested.
 - On any table, a garment is among the chances of the tailor on turn exactly when a legal move takes
   a panel for it. It counts as one to finish exactly when they hold all of its other panels.
-- `try` looks only at legal moves that its words could mean. That it covers each choice, finds Ama's
+- `try` looks only at legal moves that its words could mean, and at the same ones that those words
+  would play or list, whether they name a side or a size. That it tells of each one, finds Ama's
   chances on the table that the move leaves, and words it all rightly, is only tested.
 - `undo` brings back the very table, turn and source of Ama's luck that were there before your last
   move that stands, leaves no list waiting, and adds one to the count. If a list is waiting, it only
@@ -131,6 +141,9 @@ of the moves that stand, which are the ones that you haven't taken back and Ama'
 - The referee also works out what `cuts` should print at each of your turns in random duels, and what
   `try` should print for several moves and their choices. Every line of `cuts` is followed, to check
   that it gives the piece that it names.
+- Whole duels are played by size, to check that `try`, the report and the panel that you get all
+  agree with the referee. At each turn of other duels, every size from 0 to just past one offcut's
+  is tried and typed, and has to be refused or go exactly as the same cut by side does.
 - Random duels with `undo`, `cuts` and `try` mixed in are typed again with only the moves that stand,
   to check that the hints and the answers are the same, apart from the count. The script also takes
   back and repeats its moves against the master.
