@@ -68,23 +68,27 @@ verdict says how many moves you took back.
 These hold for every deal and every run of play. Those about cloth, fees and coming to an end speak
 of the moves that stand, which are the ones that you haven't taken back and Ama's replies to them.
 
+The proofs are about the duel as the program keeps it. Reading what you type is only tested. So is
+all that's printed, including the offcuts' letters, the values and the order of each list, apart
+from the words of the verdict's last line.
+
 **The cloth**
 - A cut runs from edge to edge, and its two parts cover just the piece that was cut.
 - The table, the panels and the scraps always add up to the bolt's area, and each square is in
   exactly one of them. So no cloth serves as two panels, or in two garments.
-- The count of cuts finds a panel in an offcut exactly when one is there, and gives the fewest of
-  its sides that have to be cut.
+- A panel is found in an offcut exactly when one is there. Its count of cuts, as in `2 cuts`, is the
+  fewest of its sides that have to be cut.
 - No scrap has a panel in it that's still wanted, and every offcut on the table has one that is.
 
 **The orders**
 - Every panel that's taken is for an order in that tailor's book, and matches its size, grain and
   motif. No panel of an order is taken twice.
-- Each panel in the two books is just one of held, wanted, or lacking from a lost order. An order is
-  closed as lost exactly when the panels that it lacks can't all be laid out on the offcuts at once,
-  each with its size, grain and motif and with no square shared. Throwing cloth away is never the
-  cause. That a lost order is printed as `lost`, and given no value, is only tested.
-- No order lacks more than three panels, and a straight cut can always part one of three from the
-  other two. That every layout can therefore be cut out in full is only tested.
+- Each panel in the two books is either held, still wanted, or missing from a lost order.
+- An order is lost exactly when the panels that it lacks can't all be laid out on the offcuts at
+  once, each with its size, grain and motif and with no square shared. Throwing cloth away is never
+  the cause.
+- No order lacks more than three panels, and of any three that are laid out, a straight cut can part
+  one from the other two. That straight cuts can then free all of them is only tested.
 - A tailor's earnings are the fees of the garments whose panels they all hold, each counted once.
 - The verdict names whoever has earned more, or a draw, with the right fees. That it's printed when
   the duel ends is only tested.
@@ -98,37 +102,35 @@ of the moves that stand, which are the ones that you haven't taken back and Ama'
   can't go on forever.
 - Ama's search ends, and the move that she chooses is legal. That it's a good one is only tested.
 
-**What you type.** These start from the command that a line was read as. Reading it is only tested.
+**What you type**
 - It's your turn whenever a line is read.
 - A line that doesn't ask for a legal move changes nothing, unless it's `undo` or `quit`: not the
   table, the turn, a list of choices that's waiting, what Ama will do, or what you can take back.
   That goes for `cuts` and `try` too.
-- A line that does ask for one has it played, or else has its choices listed while the table waits.
-  The list has all that you could take, except that twin panels, such as two sleeves, may share a
-  line.
+- A line that asks for a legal move is either played, or gets a list of choices while the table
+  waits. A list has all that you could take, except that twin panels, such as two sleeves, may share
+  a line. That you're always asked when there's a choice is only tested.
 - A cut by size is played only as the one straight cut that frees a piece of just that width and
   height from the offcut's top left corner, or as a pick-up if that's the offcut's own size. If
-  that's a legal move it's accepted, and any other size changes nothing. The words of a refusal, and
-  that the choices for that piece come first, are only tested.
-- Each choice that's waiting is legal, and typing its number gets you its very piece. Which half of
-  the offcut that is, if any, is worked out correctly. The words of the list, and the numbers that
-  are printed beside them, are only tested.
+  that's a legal move it's accepted, and any other size changes nothing.
+- Each choice that's waiting is legal, and choosing it gets you its very piece. If that piece is
+  half of the offcut, which half is worked out correctly.
 
 **Planning, and taking back**
 - The moves that are found for `cuts` are legal, and each takes the part on the side that it names,
   or the whole offcut. No piece that you could take is missed for any panel, except that twin panels
-  may share a move. Sorting and printing them is only tested.
-- On any table, a garment is among the chances of the tailor on turn exactly when a legal move takes
-  a panel for it. It counts as one to finish exactly when they hold all of its other panels.
-- `try` looks only at legal moves that its words could mean, and at the same ones that those words
-  would play or list, whether they name a side or a size. That it tells of each one, finds Ama's
-  chances on the table that the move leaves, and words it all rightly, is only tested.
-- `undo` brings back the very table, turn and source of Ama's luck that were there before your last
-  move that stands, leaves no list waiting, and adds one to the count. If a list is waiting, it only
-  drops the list. If none of your moves stands, it changes nothing. What it prints, and the count in
-  the verdict, are only tested.
-- How a round goes depends only on the table, your move, Ama's level and that source of luck. So a
-  move that was taken back has no bearing on it.
+  may share a move.
+- When `try` looks at a move, by side or by size, it looks at the same legal choices that typing the
+  move would give you. That it accepts every legal move, and that what it says is what then happens,
+  are only tested.
+- On any table, Ama's chances are just the garments that a legal move of hers takes a panel for. One
+  counts as hers to finish exactly when she holds all of its other panels. That `try` finds them on
+  the table that your move leaves is only tested.
+- `undo` puts the table, the books, the turn and Ama's luck back as they were before your last move
+  that stands, and counts one more move as taken back. If a list is waiting, it only drops the list.
+  Otherwise, if none of your moves stands, it changes nothing.
+- Ama's reply depends only on the table and the books, your move, her level and her luck. So a move
+  that was taken back has no bearing on it.
 - However much you undo, there's a limit to how many moves can stand.
 - `cuts`, `try` and `undo` never run Ama's search.
 
@@ -161,6 +163,7 @@ of the moves that stand, which are the ones that you haven't taken back and Ama'
 
 ## What's checked as it runs
 
-Playing a move and listing the moves that Ama chooses from are proved never to panic. The rest of
-the program isn't. There, an overflow, an index that's out of range or a broken `require` would stop
-it, and so would Ama's search if it came back with no move.
+Making a move on the table and listing the moves that Ama chooses from are proved never to crash.
+The rest of the program isn't, including the report of that move. There, an overflow, an index
+that's out of range or a broken `require` would stop it, and so would Ama's search if it came back
+with no move.
