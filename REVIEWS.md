@@ -35,3 +35,38 @@ size just as the book shows it.
 line proved: playing the first of two choices without asking, and refusing every `try` by size. The
 program does neither, and it has tests for both. So being asked, and `try` accepting a legal move,
 are only tested.
+
+## 2027-01-09, at e38fc9b: no bug found
+
+**What I tried**, all on the built program, and mostly what the review above left out:
+- The values and Ama's play, in 3,300 duels (300 against the master) with either tailor first. A
+  separate model checked `value` and the "Worth" columns for every offcut at every turn, and that
+  each of about 40,000 replies and 40,000 hints is a best move at that level's depth. The model has
+  the program's own formula for worth, so it doesn't judge that formula. The points below do.
+- 3,300 more duels, looking for turns in which Ama could win at once and doesn't.
+- 10,800 replies and hints of the master, using `undo` to steer toward slow tables of up to 14
+  offcuts. The slowest took 0.8 s of processor time, and NOTES.md allows about 2.4.
+- A real terminal: Ctrl-D at the prompt and in mid-line, Ctrl-C, a hang-up, stopping and resuming,
+  the resize signal, input that doesn't block, and typing ahead of the master. Also closed input and
+  output, and `0x2`, `+2`, `2.0`, `3×3` and an arrow key while a list is waiting.
+
+**For the owner to decide**, beside the three points above. README.md calls the worth an estimate
+that Ama plays by, so I don't count these as bugs. In each, the estimate counts the same cloth twice.
+Commas part the lines to type.
+1. **The apprentice can pass up a win that's one move away, and then lose.** With `--seed 44`, type
+   `a l 2, b t 5, 1, a l 2, d l 3, d l 5, b l 8, d l 2, d t 1, a l 10, c l 2, a l 2`. Ama could pick
+   up the 4x2 for her waistcoat, which ends the duel and wins it 57 to 50. She cuts the 5x1 instead,
+   counting on that one 4x2 for both her waistcoat and her apron. Then `a t 1` beats her 50 to 38.
+   She put off a win in 226 of the 3,300 duels, at all levels, but it cost her the win in only 3, all
+   as the apprentice. Hints choose in the same way. Should a sure win always come first?
+2. **An offcut can be valued for a panel that loses the order when it's taken.** With `--seed 1224`,
+   after `a t 6, b l 7, b l 4, d t 3, 1, c t 1, a l 3, c l 3, b t 3, take e`, offcuts A and B both
+   show `3.4 dress, 1 cut`. But A has the only mango for the collar, so `a l 4` and `a r 4` each take
+   the body and lose the dress. `try` says so, but the table, `value` and `cuts` give no warning.
+   It's rare: 16 of the 42,000 rows that showed me a panel within one cut. Should that use have no
+   value?
+3. **Twin panels are both counted in a piece that holds only one.** With `--seed 111`, after
+   `a l 2, b t 5, 1`, B is one 2x4, and the book shows `skirt 2x4↕:B  2x4↕:B`. B is worth
+   `7.7 skirt`, as if both panels lay ready. The second is two cuts away in another offcut, which
+   would make it 4.3. README.md says that the fee is "reduced for every panel and cut that the order
+   still needs". Should the second panel be counted from other cloth?
