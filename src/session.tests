@@ -968,3 +968,41 @@ test "every size is refused at no cost, or goes just as the same move by side do
     }
   }
 }
+
+test "Ama picks up the panel that wins her the duel" {
+  typed = "a l 2,b t 5,1,a l 2,d l 3,d l 5,b l 8,d l 2,d t 1,a l 10,c l 2,a l 2"
+  expect after_typing(44, typed).1.last_items(7).join("\n") == """
+    Ama takes the 4x2 as the right front of the waistcoat.
+      Ama's apron order is lost: not enough cloth is left for it.
+      Your dress order is lost: not enough cloth is left for it.
+      Ama's waistcoat order is finished, and earns 19!
+      To the scrap basket: 5x1.
+    The table is bare. Of 162 squares, 117 became panels and 45 scraps.
+    Ama wins, 57 to 50.
+    """
+}
+
+test "the journeyman takes a win too, though it costs her a richer order" {
+  var (sitting, answer) = start(27, :journeyman, :player)
+  for line in "a b 3,b r 3,2,c r 1,c t 1,c l 5,c l 4,1,b r 3,a t 1,b t 1".split(',') {
+    answer = sitting.respond(line)
+  }
+
+  expect news(answer) == """
+    You cut 1 off the top of the 5x3.
+      To the scrap basket: 5x1.
+    Ama takes the 5x2 as the cloth of the headwrap.
+      Ama's headwrap order is finished, and earns 5!
+      Ama's dress order is lost: not enough cloth is left for it.
+      Your waistcoat order is lost: not enough cloth is left for it.
+      To the scrap basket: 12x1, 12x1.
+    The table is bare. Of 162 squares, 100 became panels and 62 scraps.
+    Ama wins, 62 to 41.
+    """
+}
+
+test "a hint gives the cut that wins me the duel, though it takes nothing" {
+  var sitting = after_typing(374, "a r 2,b t 4,3,a b 3,c r 2,c l 4,c l 2,2,b t 1,c l 1").0
+  expect sitting.respond("hint") == ["Hint: cut A top 1."]
+  expect sitting.respond("cut A top 1").last() == "You win, 24 to 19."
+}
