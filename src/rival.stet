@@ -1,6 +1,7 @@
 // How the computer chooses a move: it looks a few turns ahead, and compares the two order books.
 import random
 import ./game { Game, Move }
+import ./orders { Tailor }
 import ./valuation { book_worth }
 
 pub table Skill | turns_ahead: Int {
@@ -23,6 +24,15 @@ pub fn choose(state: Game, skill: Skill, edit rng: random.Rng) -> Move {
   claim succeeds and state.allows(result)
   claim terminates
 
+  // If a move would win the duel at once, the one that's chosen does, by at least as much.
+  claim succeeds and every move in state.moves() {
+    could_be = after(copy state, move)
+    will_be = after(copy state, result)
+    if could_be.is_over() and could_be.leader() == state.turn {
+      will_be.is_over() and margin(will_be, state.turn) >= margin(could_be, state.turn)
+    }
+  }
+
   var moves = state.moves()
   rng.shuffle(edit moves)
 
@@ -37,6 +47,11 @@ pub fn choose(state: Game, skill: Skill, edit rng: random.Rng) -> Move {
   }
 
   best else panic("any offcut on the table can be cut")
+}
+
+// Returns how much more this tailor has earned than the other.
+fn margin(state: Game, tailor: Tailor) -> Int {
+  state.earned(tailor) - state.earned(tailor.other())
 }
 
 // Returns how far the tailor on turn will be ahead after this many turns, if both play well.

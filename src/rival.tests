@@ -85,3 +85,29 @@ test "spoils a skirt by leaving room for just one of its panels" {
   reply(edit state, each(Skill.all))
   expect state.is_over() and state.earned(:player) == 0
 }
+
+// Returns the lead of the tailor who makes this move, or 0 if the duel goes on after it.
+fn final_lead(state: Game, move: Move) -> Int {
+  var end = copy state
+  end.play(move) catch _ { panic("refused") }
+  if not end.wanted.is_empty() { return 0 }
+  mine = end.earned(:player) - end.earned(:rival)
+  if state.turn is :player { mine } else { -mine }
+}
+
+test "at every level, either tailor takes the widest win that there is, as luck orders them" (
+  seed: Int,
+) {
+  for state in helpers.positions(seed) {
+    var moves = state.moves(), luck = random.new(seed)
+    luck.shuffle(edit moves)
+    leads = moves.map(move => final_lead(state, move))
+    widest = leads.max() else continue
+    if widest <= 0 { continue }
+
+    for skill in Skill.all {
+      var rng = random.new(seed)
+      expect moves.find(choose(state, skill, edit rng)) == leads.find(widest)
+    }
+  }
+}
