@@ -38,6 +38,7 @@ taken back, and Ama's replies to them.
 18. `cuts` misses no panel that I could take, and each line gets me the piece that it names.
 19. The piece that a cut by size cuts off has just the size that I typed.
 20. What `try` says of a cut by size is what that cut then does.
+21. Neither Ama nor a hint passes up a move that wins the duel at once.
 
 ## Other rules
 - The rival is always the computer. There's no game for two people.
@@ -51,6 +52,8 @@ taken back, and Ama's replies to them.
 - A lost order takes no more panels, and those that it has aren't returned or used for another
   garment. However it was lost, the report says "not enough cloth is left for it".
 - Ama, at every level, and the hints look ahead by the same rule for lost orders as the duel does.
+- Of the moves that win at once, Ama and the hints take the widest, and her luck decides between
+  equal ones. A move that ends the duel in a draw, or a win that's further off, gets no such favor.
 - The master's slowest reply, on a crowded table, should stay within about 2.4 seconds.
 - Offcuts are lettered afresh each turn, so a letter can change when another piece leaves the table.
 - A cut that leaves a choice isn't made until the player chooses, and another cut replaces it.

@@ -12,7 +12,8 @@ only when you have all of its panels. When the table is bare, the higher fees wi
     tmp/main --seed 7 --rival master     # the same seed gives the same deal
     tmp/main --rival journeyman --second # Ama cuts first
 
-The apprentice looks one turn ahead, the journeyman two and the master four. The terminal needs
+The apprentice looks one turn ahead, the journeyman two and the master four. At every level, Ama
+makes a move that wins the duel at once if there is one, and so does a hint. The terminal needs
 UTF-8 and 80 columns.
 
 | Type | To |
@@ -101,6 +102,9 @@ from the words of the verdict's last line.
 - The duel is over exactly when no order is open. Until then there's always a legal move, and a duel
   can't go on forever.
 - Ama's search ends, and the move that she chooses is legal. That it's a good one is only tested.
+- If any of the moves that she chooses from would win the duel at once, she chooses one that does,
+  by the widest margin. That those are all the moves there are, and that her reply and the hint are
+  the move that was chosen, are only tested.
 
 **What you type**
 - It's your turn whenever a line is read.
@@ -157,7 +161,8 @@ from the words of the verdict's last line.
   is followed, to check that the lines differ and that each gives the piece that it names.
 - The table, the values, each turn's report, `cuts` and `try` fit in 80 columns, even when both
   tailors crowd the table with offcuts.
-- The count of cuts and Ama's search are compared with trying everything.
+- The count of cuts and Ama's search are compared with trying everything. In random duels, her luck
+  has to decide between equal wins, at every level.
 - The deal, the commands, the options and the exit codes are tested by examples and generated input,
   and a script plays the built program.
 

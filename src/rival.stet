@@ -1,4 +1,5 @@
-// How the computer chooses a move: it looks a few turns ahead, and compares the two order books.
+// How the computer chooses a move: it takes a win if there is one, and otherwise looks a few turns
+// ahead, and compares the two order books.
 import random
 import ./game { Game, Move }
 import ./orders { Tailor }
@@ -36,6 +37,9 @@ pub fn choose(state: Game, skill: Skill, edit rng: random.Rng) -> Move {
   var moves = state.moves()
   rng.shuffle(edit moves)
 
+  // The search goes by estimates, which can rate open orders above a win that's certain.
+  if widest_win(state, moves) is some(win) { return win }
+
   var best: Move? = none, best_lead = -unbounded, killers = Killers()
   for move in likeliest_first(state, moves) {
     next = after(copy state, move)
@@ -47,6 +51,16 @@ pub fn choose(state: Game, skill: Skill, edit rng: random.Rng) -> Move {
   }
 
   best else panic("any offcut on the table can be cut")
+}
+
+// Of the moves that end the duel with the tailor on turn ahead, returns the first of the widest.
+fn widest_win(state: Game, moves: [Move]) -> Move? {
+  moves
+    .filter(move => {
+      end = after(copy state, move)
+      end.is_over() and end.leader() == state.turn
+    })
+    .max_by(move => margin(after(copy state, move), state.turn))
 }
 
 // Returns how much more this tailor has earned than the other.

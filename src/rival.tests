@@ -35,14 +35,16 @@ fn plain_worth(state: Game, move: Move, turns: Int) -> Int {
   -plain_lead(next, turns - 1)
 }
 
-test "the search finds as good a move as trying everything does" {
+test "with no win at hand, the search finds as good a move as trying everything does" {
   skill = each(Skill.all)
   var compared = 0
   for seed in 0..4 {
     var state = Game(orders.deal(seed), :player), rng = random.new(seed)
     while not state.is_over() {
+      can_win = state.moves().any(move => final_lead(state, move) > 0)
+
       // Trying everything four turns deep is only quick when little cloth is left.
-      if skill is not :master or state.moves().size <= 20 {
+      if not can_win and (skill is not :master or state.moves().size <= 20) {
         move = choose(state, skill, edit rng)
         expect plain_worth(state, move, skill.turns_ahead) == plain_lead(state, skill.turns_ahead)
         compared += 1
