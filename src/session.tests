@@ -1006,3 +1006,38 @@ test "a hint gives the cut that wins me the duel, though it takes nothing" {
   expect sitting.respond("hint") == ["Hint: cut A top 1."]
   expect sitting.respond("cut A top 1").last() == "You win, 24 to 19."
 }
+
+// A is a 7x2 with the only mango for my dress's collar, and any 4x2 of it would ruin that.
+fn with_one_place_for_a_collar() -> (Session, List<Text>) {
+  after_typing(1224, "a t 6,b l 7,b l 4,d t 3,1,c t 1,a l 3,c l 3,b t 3,take e")
+}
+
+test "an offcut isn't named or valued for a body that would ruin the collar" {
+  var (sitting, shown) = with_one_place_for_a_collar()
+  expect shown.has(" 15 dress      4x2:B  3x1@             15 kaftan     ✓  3x1*")
+  expect shown.has("A 7x2    3.4 dress, 3 cuts             6.8 kaftan, 2 cuts")
+  expect shown.has("B 2x6    3.4 dress, 1 cut              6.8 kaftan, 2 cuts")
+  expect sitting.respond("value a").join("\n") == """
+    A, the 7x2, could give you:
+     3.4 dress, 3 cuts: the collar, 3x1@
+    A, the 7x2, could give Ama:
+     6.8 kaftan, 2 cuts: the collar, 3x1*
+     3.3 headwrap, 1 cut: the cloth, 5x2
+    """
+}
+
+test "cuts marks a take that loses its order, which I may still make" {
+  var sitting = with_one_place_for_a_collar().0
+  expect sitting.respond("cuts").join("\n") == """
+    cut A left 4, to get the 4x2 as the body of the dress.
+      But then the dress couldn't be finished.
+    cut A right 4, to get the 4x2 as the body of the dress.
+      But then the dress couldn't be finished.
+    cut B top 4, to get the 2x4 as the body of the dress.
+    cut B bottom 4, to get the 2x4 as the body of the dress.
+    """
+  expect news(sitting.respond("a l 4")).lines()[1..3] == [
+    "You take the 4x2 as the body of the dress.",
+    "  Your dress order is lost: not enough cloth is left for it.",
+  ]
+}
