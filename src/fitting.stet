@@ -100,7 +100,7 @@ pub spec fn is_within(inner: Piece, outer: Piece) -> Bool {
 }
 
 // Each side of the inner piece takes a cut, unless it lies on the outer one's edge.
-spec fn sides_to_cut(inner: Piece, outer: Piece) -> Int {
+pub spec fn sides_to_cut(inner: Piece, outer: Piece) -> Int {
   Int(inner.x != outer.x)
     + Int(inner.y != outer.y)
     + Int(inner.x + inner.width != outer.x + outer.width)

@@ -129,6 +129,31 @@ pub fn Game.cuts_needed(self, piece: Piece, need: Need) -> CutCount? {
   fitting.cuts_needed(@deal.print, piece, need.panel.shape)
 }
 
+// This part of the piece would do for the panel, and the table could supply the rest of its order
+// beside it.
+pub spec fn Game.is_sound_place(self, place: Piece, piece: Piece, need: Need) -> Bool {
+  is_within(place, piece)
+    and matches(@deal.print, place, need.panel.shape)
+    and layout.can_supply_beside(@deal.print, @bolt.offcuts, place, @rest_of_order(need))
+}
+
+// Lists the other panels that this one's order still lacks.
+pub fn Game.rest_of_order(self, need: Need) -> List<Panel> {
+  claim result.size < layout.most_panels
+  claim if @wanted.has(need) {
+    every panel: Panel {
+      result.has(panel)
+        == (panel != need.panel and lacked_by(@bolt.panels, need.order()).has(panel))
+    }
+  }
+
+  Panel.all.filter(
+    panel => panel.garment == need.panel.garment
+      and panel != need.panel
+      and @wanted.has(Need { tailor: need.tailor, panel })
+  )
+}
+
 pub fn Game.earned(self, tailor: Tailor) -> Int {
   claim result == Garment.all.sum(garment => fee_due(@bolt.panels, tailor, garment))
 

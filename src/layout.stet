@@ -11,6 +11,20 @@ pub spec fn can_supply(print: [Spot], pieces: [Piece], panels: [Panel]) -> Bool 
   any places: List<Piece> { is_layout(print, pieces, panels, places) }
 }
 
+// There's such a layout that keeps clear of this place.
+pub spec fn can_supply_beside(
+  print: [Spot],
+  pieces: [Piece],
+  place: Piece,
+  panels: [Panel],
+) -> Bool {
+  opaque
+  any places: List<Piece> {
+    is_layout(print, pieces, panels, places)
+      and every other in places { not share_a_square(place, other) }
+  }
+}
+
 // Each panel has a place that would do for it, and no two of the places share a square.
 spec fn is_layout(print: [Spot], pieces: [Piece], panels: [Panel], places: [Piece]) -> Bool {
   places.size == panels.size and every i in 0..panels.size {

@@ -90,6 +90,31 @@ fn Referee.could_supply(self, offcuts: [Rect], panels: [Panel]) -> Bool {
   )
 }
 
+fn Rect.contains(self, inner: Rect) -> Bool {
+  @left <= inner.left and inner.right <= @right and @top <= inner.top and inner.bottom <= @bottom
+}
+
+// Like `could_give_all`, by cuts that leave this place in the rectangle whole and unused.
+fn Referee.could_give_around(self, r: Rect, place: Rect, panels: [Panel]) -> Bool {
+  panels.is_empty() or divisions(r)[1..].any(parts => {
+    at = parts.find_where(part => part.contains(place)) else return false
+    heaps(panels).any(
+      ((far, near)) => not far.is_empty()
+        and @could_give_all(parts[1 - at], far)
+        and @could_give_around(parts[at], place, near)
+    )
+  })
+}
+
+// With this panel in this place of an offcut, the rest of its order could still be cut.
+fn Referee.could_finish_with(self, from: Rect, place: Rect, need: Need) -> Bool {
+  rest = @lacks(need.order()).filter(other => other != need).map(other => other.panel)
+  heaps(rest).any(
+    ((elsewhere, here)) => @could_give_around(from, place, here)
+      and @could_supply(@table.filter(r => r != from), elsewhere)
+  )
+}
+
 fn Referee.could_finish(self, order: Order) -> Bool {
   @could_supply(@table, @lacks(order).map(need => need.panel))
 }
@@ -149,13 +174,17 @@ fn Referee.outcomes(self) -> Set<Outcome> {
   outcomes
 }
 
-fn Referee.apply(edit self, outcome: Outcome) {
+// Makes the cut and takes the panel, and leaves the scraps lying.
+fn Referee.make(edit self, outcome: Outcome) {
   @table = @table.filter(r => r != outcome.from) + outcome.parts
   if outcome.taken is some((part, need)) {
     @table.retain(r => r != part)
     @held.push(need)
   }
+}
 
+fn Referee.apply(edit self, outcome: Outcome) {
+  @make(outcome)
   wanted = @wanted()
   @swept = @table.filter(r => not wanted.any(need => @could_give(r, need.panel)))
   @table = @table.filter(r => not @swept.has(r))
@@ -266,11 +295,14 @@ fn written(panel: Panel) -> Text {
   size + motif
 }
 
-// A panel in the books, and the first offcut that's at most one cut from giving it.
+// A panel in the books, and the first offcut that's at most one cut from giving it without losing
+// the order.
 fn Referee.entry(self, need: Need, offcuts: [Rect]) -> Text {
   if @held.has(need) { return "✓" }
   near = offcuts.find_where(
-    from => divisions(from).any(parts => parts.any(part => @suits(part, need.panel)))
+    from => divisions(from).any(
+      parts => parts.any(part => @suits(part, need.panel) and @could_finish_with(from, part, need))
+    )
   )
   written(need.panel) + if near is some(at) { ":{label(at)}" } else { "" }
 }
@@ -318,6 +350,17 @@ fn sizes_in(lines: [Text]) -> List<Text> {
   sizes.split_text(", ").map(size => "{size}").sorted()
 }
 
+fn expect_books(state: Game, referee: Referee) {
+  // The books come just below the picture. The referee doesn't letter the offcuts itself.
+  offcuts = state.bolt.offcuts.map(piece => rect(piece))
+  (mine, hers) = (referee.book(:player, offcuts), referee.book(:rival, offcuts))
+  shown = report.overview(state)
+  expect shown[..19] == picture.draw(state.bolt, referee.deal.print)
+  for row in 0..6 {
+    expect shown[19 + row].words().list().join(" ") == "{mine[row]} {hers[row]}"
+  }
+}
+
 test "each turn, the books and the verdict are told as the referee saw them" (
   seed: Int,
   first: Tailor,
@@ -338,36 +381,31 @@ test "each turn, the books and the verdict are told as the referee saw them" (
     }
 
     expect told == news(referee_before, move.cut, outcome, referee)
-
-    // The books come just below the picture. The referee doesn't letter the offcuts itself.
-    offcuts = state.bolt.offcuts.map(piece => rect(piece))
-    (mine, hers) = (referee.book(:player, offcuts), referee.book(:rival, offcuts))
-    shown = report.overview(state)
-    expect shown[..19] == picture.draw(state.bolt, deal.print)
-    for row in 0..6 {
-      expect shown[19 + row].words().list().join(" ") == "{mine[row]} {hers[row]}"
-    }
+    expect_books(state, referee)
   }
 
   expect report.verdict(state) == referee.verdict()
 }
 
+data Place { rect: Rect, cuts: Int }
+
 // Tries the panel in every place, and counts its sides that aren't on the edge.
-fn Referee.cuts_to(self, r: Rect, panel: Panel) -> Int? {
-  var counts = List<Int>()
+fn Referee.places(self, r: Rect, panel: Panel) -> List<Place> {
+  var places = List<Place>()
   shape = panel.shape
   for (width, height) in [(shape.long, shape.short), (shape.short, shape.long)] {
     for left in r.left..=r.right - width {
       for top in r.top..=r.bottom - height {
         (right, bottom) = (left + width, top + height)
-        if not @suits(Rect { left, top, right, bottom }, panel) { continue }
+        place = Rect { left, top, right, bottom }
+        if not @suits(place, panel) { continue }
         inside = [left != r.left, top != r.top, right != r.right, bottom != r.bottom]
-        counts.push(inside.count(is_inside => is_inside))
+        places.push(Place { rect: place, cuts: inside.count(is_inside => is_inside) })
       }
     }
   }
 
-  counts.min()
+  places
 }
 
 // One use for an offcut: its worth in cents, how that's written, and the panel that it's for.
@@ -376,10 +414,12 @@ data Use { cents: Int, text: Text, panel: Panel }
 // The order's fee is reduced for this panel, and then for the nearest source of each other one.
 fn Referee.use_for(self, r: Rect, need: Need) -> Use? {
   percent = [80, 65, 45, 35, 30]
-  cuts = try @cuts_to(r, need.panel)
+  by_cuts = @places(r, need.panel).sorted_by(place => place.cuts)
+  cuts = try by_cuts.first_where(place => @could_finish_with(r, place.rect, need))?.cuts
   var cents = need.panel.garment.fee * percent[cuts]
   for other in @lacks(need.order()).filter(other => other != need) {
-    nearest = @table.filter_map(from => @cuts_to(from, other.panel)).min() else panic("it's lost")
+    sources = @table.flat_map(from => @places(from, other.panel))
+    nearest = sources.map(source => source.cuts).min() else panic("it's lost")
     cents = cents * percent[nearest] / 100
   }
 
@@ -390,32 +430,35 @@ fn Referee.use_for(self, r: Rect, need: Need) -> Use? {
 
 fn single_spaced(lines: [Text]) -> List<Text> { lines.map(line => line.words().list().join(" ")) }
 
+fn expect_values(state: Game, referee: Referee) {
+  wanted = referee.wanted()
+  var rows: List<Text> = ["Offcut Worth to you Worth to Ama"]
+  for at, piece in state.bolt.offcuts {
+    r = rect(piece)
+    var row = "{label(at)} {r.size()}", listed = List<Text>()
+    for (tailor, whom) in [(Tailor.player, "you"), (Tailor.rival, "Ama")] {
+      best_first = wanted
+        .filter(need => need.tailor == tailor)
+        .filter_map(need => referee.use_for(r, need))
+        .sorted_by(use => -use.cents)
+      row += " {best_first.first()?.text else "-"}"
+      ending = if best_first.is_empty() { " nothing." } else { ":" }
+      listed.push("{label(at)}, the {r.size()}, could give {whom}{ending}")
+      listed += best_first.map(use => "{use.text}: the {use.panel.title}, {written(use.panel)}")
+    }
+
+    rows.push(row)
+    expect single_spaced(report.uses(state, at)) == listed
+  }
+
+  expect single_spaced(report.overview(state).last_items(rows.size)) == rows
+}
+
 test "each offcut is valued for both books as the referee works it out" (seed: Int) {
   deal = orders.deal(seed)
   var state = Game(deal, :player), referee = Referee { deal, turn: :player }, rng = random.new(seed)
   while not state.is_over() {
-    wanted = referee.wanted()
-    var rows: List<Text> = ["Offcut Worth to you Worth to Ama"]
-    for at, piece in state.bolt.offcuts {
-      r = rect(piece)
-      var row = "{label(at)} {r.size()}", listed = List<Text>()
-      for (tailor, whom) in [(Tailor.player, "you"), (Tailor.rival, "Ama")] {
-        best_first = wanted
-          .filter(need => need.tailor == tailor)
-          .filter_map(need => referee.use_for(r, need))
-          .sorted_by(use => -use.cents)
-        row += " {best_first.first()?.text else "-"}"
-        ending = if best_first.is_empty() { " nothing." } else { ":" }
-        listed.push("{label(at)}, the {r.size()}, could give {whom}{ending}")
-        listed += best_first.map(use => "{use.text}: the {use.panel.title}, {written(use.panel)}")
-      }
-
-      rows.push(row)
-      expect single_spaced(report.uses(state, at)) == listed
-    }
-
-    expect single_spaced(report.overview(state).last_items(rows.size)) == rows
-
+    expect_values(state, referee)
     move = random_move(state, edit rng)
     referee.apply(outcome_of(state, move))
     state.play(move)
@@ -440,20 +483,26 @@ fn offer(outcome: Outcome) -> Text {
   "the {half}{part.size()} as the {panel.title} of the {panel.garment.name}"
 }
 
-// What `cuts` should say.
+// What `cuts` should say. To see whether a take loses its order, it plays that take.
 fn Referee.listing(self, offcuts: [Rect]) -> List<Text> {
-  var rows = List<((Int, Int, Int, Int), Text)>()
+  var rows = List<((Int, Int, Int, Int), List<Text>)>()
   for outcome in @outcomes() {
     (part, Need { panel, .. }) = outcome.taken else continue
     at = offcuts.find(outcome.from) else panic("it isn't on the table")
     place = Panel.all.filter(other => other.garment == panel.garment).find(panel) else panic("gone")
     cut = cut_for(part, outcome.from)
     side = ["", "left", "right", "top", "bottom"].find(cut?.side.name else "") else panic("no side")
-    rows.push(((-panel.garment.fee, place, at, side), "{typed(at, cut)}, to get {offer(outcome)}."))
+    var lines: List<Text> = ["{typed(at, cut)}, to get {offer(outcome)}."], next = copy self
+    next.make(outcome)
+    if next.standing(Order { tailor: @turn, garment: panel.garment }) is :lost {
+      lines.push("  But then the {panel.garment.name} couldn't be finished.")
+    }
+
+    rows.push(((-panel.garment.fee, place, at, side), lines))
   }
 
   if rows.is_empty() { return ["No move would give you a panel now."] }
-  rows.sorted().map(row => row.1)
+  rows.sorted().flat_map(row => row.1)
 }
 
 fn typed(at: Size, cut: Cut?) -> Text {
@@ -555,6 +604,24 @@ fn referee_for(state: Game) -> Referee {
     turn: state.turn,
     table: state.bolt.offcuts.map(piece => rect(piece)),
     held: state.bolt.panels.map(taken => taken.need),
+  }
+}
+
+// The panels of one order seldom compete for cloth in the duels above. Here motifs are scarce, and
+// the tailors take nothing that they can avoid, so whole orders are left to small offcuts.
+test "when cloth is tight, the books, the values and cuts go by what keeps the order" (seed: Int) {
+  var rng = random.new(seed), deal = orders.deal(seed)
+  deal.print.retain(_ => rng.below(4) == 0)
+  var state = Game(deal, :player)
+  while not state.is_over() {
+    referee = referee_for(state)
+    expect_books(state, referee)
+    expect_values(state, referee)
+    expect report.takes(state) == referee.listing(referee.table)
+
+    var moves = state.moves()
+    rng.shuffle(edit moves)
+    state.play(moves.first_where(move => move.pick is none) else moves[0])
   }
 }
 

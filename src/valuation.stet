@@ -3,7 +3,7 @@
 // An open order is worth its fee, times the chance of getting each panel that it lacks. The rival
 // plays by these values, and the player is shown them.
 import ./cloth { Piece }
-import ./fitting { CutCount }
+import ./fitting { CutCount, sides_to_cut }
 import ./game { Game }
 import ./orders { Need, Tailor }
 
@@ -29,10 +29,27 @@ pub fn appraise(state: Game, piece: Piece, tailor: Tailor) -> Appraisal? {
 }
 
 pub fn uses_for(state: Game, piece: Piece, tailor: Tailor) -> List<Appraisal> {
-  state.wanted.filter(need => need.tailor == tailor).filter_map(need => {
-    cuts = try state.cuts_needed(piece, need)
-    Appraisal { need, cuts, cents: order_worth(state, need, cuts) }
-  })
+  state.wanted.filter(need => need.tailor == tailor).filter_map(need => use_for(state, piece, need))
+}
+
+// Values an offcut for one panel, or returns none if it has no use for it.
+pub fn use_for(state: Game, piece: Piece, need: Need) -> Appraisal? {
+  // An offcut is never valued for a panel that it can't give without losing the order.
+  claim if result is some(use) {
+    use.need == need and any place: Piece {
+      state.is_sound_place(place, piece, need) and sides_to_cut(place, piece) == use.cuts
+    }
+  }
+
+  // No place that keeps the order is overlooked, and none is fewer cuts away.
+  claim every place: Piece {
+    if state.is_sound_place(place, piece, need) {
+      result is some(use) and use.cuts <= sides_to_cut(place, piece)
+    }
+  }
+
+  cuts = try state.cuts_needed(piece, need)
+  Appraisal { need, cuts, cents: order_worth(state, need, cuts) }
 }
 
 // Returns the fees that the tailor has earned, and the worth of their open orders.
