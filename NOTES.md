@@ -35,10 +35,12 @@ taken back, and Ama's replies to them.
 16. A duel runs exactly as if I'd typed only the moves that stand, apart from the count of those that
     I took back.
 17. What `try` says is true of that move, and misses none of Ama's chances.
-18. `cuts` misses no panel that I could take, and each line gets me the piece that it names.
+18. `cuts` misses no panel that I could take, and each of its moves gets me the piece that it names.
 19. The piece that a cut by size cuts off has just the size that I typed.
 20. What `try` says of a cut by size is what that cut then does.
 21. Neither Ama nor a hint passes up a move that wins the duel at once.
+22. No offcut is named or valued for a panel that it can't give without losing the order, and `cuts`
+    marks each take that loses it.
 
 ## Other rules
 - The rival is always the computer. There's no game for two people.
@@ -75,6 +77,10 @@ taken back, and Ama's replies to them.
 - A mistyped or impossible command doesn't use up the turn, and a hint doesn't change Ama's play.
 - `cuts` names a cut from the side where its panel lies, and twin panels share a line. It sorts by
   highest fee, then the panel's place in its order, then offcut, then left, right, top, bottom.
+- The warning in `cuts` is only about the order that the panel is for, and not others that the move
+  would lose.
+- An offcut that could give a wanted panel only by losing its order stays on the table, even if it
+  shows no worth in either book.
 - `try` takes any move as I'd type it, or a waiting choice's number, and refuses it in the same words.
   Anything else after `try`, or nothing, isn't a command.
 - `try` gives the parts of a cut, the named side's first. Then, for each choice in the list's order,

@@ -45,6 +45,13 @@ Sizes are width by height, and the grain runs from left to right. In an order bo
 | `3x3@`, `3x1*` | needs a mango or a star on its center square |
 | `4x2:B` | is at most one cut away, in offcut B |
 
+A place for a panel counts only if the rest of its order could still be cut beside it. The letters in
+both books go by those places, and so do the values and their counts of cuts. You may still take a
+panel that loses its order, and `cuts` marks such a move:
+
+    cut A left 4, to get the 4x2 as the body of the dress.
+      But then the dress couldn't be finished.
+
 Each offcut is valued for both books: the fee of the best order that it could serve, reduced for
 every panel and cut that the order still needs. It's an estimate, and Ama plays by it.
 
@@ -77,8 +84,7 @@ from the words of the verdict's last line.
 - A cut runs from edge to edge, and its two parts cover just the piece that was cut.
 - The table, the panels and the scraps always add up to the bolt's area, and each square is in
   exactly one of them. So no cloth serves as two panels, or in two garments.
-- A panel is found in an offcut exactly when one is there. Its count of cuts, as in `2 cuts`, is the
-  fewest of its sides that have to be cut.
+- A panel is found in an offcut exactly when one is there.
 - No scrap has a panel in it that's still wanted, and every offcut on the table has one that is.
 
 **The orders**
@@ -93,6 +99,13 @@ from the words of the verdict's last line.
 - A tailor's earnings are the fees of the garments whose panels they all hold, each counted once.
 - The verdict names whoever has earned more, or a draw, with the right fees. That it's printed when
   the duel ends is only tested.
+
+**The values**
+- An offcut has a use for a wanted panel exactly when it has a place for it, beside which the rest of
+  the order can be laid out. Its count of cuts, as in `2 cuts`, is the fewest sides that have to be
+  cut at any such place.
+- That the books' letters go by those uses, and that `cuts` marks just the takes that lose their
+  order, are only tested.
 
 **A turn**
 - Every legal move is accepted, and any other is refused and changes nothing. A legal move cuts one
@@ -145,8 +158,10 @@ from the words of the verdict's last line.
   they're printed. At the end it checks the verdict. It decides which orders are lost by trying
   straight cuts, which is also compared with the layouts for each garment on offcuts up to 10x9.
 - The referee also works out what `cuts` should print at each of your turns in random duels, and what
-  `try` should print for several moves and their choices. Every line of `cuts` is followed, to check
+  `try` should print for several moves and their choices. Every move of `cuts` is followed, to check
   that it gives the piece that it names.
+- The books, the values and `cuts` are also checked against the referee in duels where motifs are
+  scarce and nobody takes a panel willingly, so that an order's panels compete for the same cloth.
 - Whole duels are played by size, to check that `try`, the report and the panel that you get all
   agree with the referee. At each turn of other duels, every size from 0 to just past one offcut's
   is tried and typed, and has to be refused or go exactly as the same cut by side does.

@@ -107,6 +107,41 @@ pub spec fn sides_to_cut(inner: Piece, outer: Piece) -> Int {
     + Int(inner.y + inner.height != outer.y + outer.height)
 }
 
+// Where a panel could lie in a piece, and how many cuts would free it from there.
+pub data Place { rect: Piece, cuts: CutCount }
+
+// Lists every place in the piece that would do for such a panel.
+pub fn places_in(print: [Spot], piece: Piece, shape: Shape) -> List<Place> {
+  claim every place: Place {
+    result.has(place)
+      == (is_within(place.rect, piece)
+        and matches(print, place.rect, shape)
+        and place.cuts == sides_to_cut(place.rect, piece))
+  }
+
+  var rects = rectangles_in(piece, shape.long, shape.short)
+  if shape.long != shape.short { rects += rectangles_in(piece, shape.short, shape.long) }
+  rects.filter(rect => fits(print, rect, shape)).map(rect => {
+    cuts = cuts_around(piece, rect.x, rect.y, rect.width, rect.height) else panic("it's within")
+    Place { rect, cuts }
+  })
+}
+
+fn rectangles_in(piece: Piece, width: Span, height: Span) -> List<Piece> {
+  claim every rect: Piece {
+    result.has(rect) == (is_within(rect, piece) and rect.width == width and rect.height == height)
+  }
+
+  var rects = List<Piece>()
+  for x in piece.x..piece.x + piece.width - width + 1 {
+    for y in piece.y..piece.y + piece.height - height + 1 {
+      rects.push(Piece { x, y, width, height })
+    }
+  }
+
+  rects
+}
+
 // Like `cuts_needed`, for a panel that lies one given way.
 fn cuts_for(print: [Spot], piece: Piece, width: Span, height: Span, motif: Motif?) -> CutCount? {
   claim if result is some(cuts) {

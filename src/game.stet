@@ -4,7 +4,7 @@ part game_proofs
 import ./bolt { Bolt, Taken, pieces_of }
 import ./cloth { Cut, Piece }
 import ./fitting { CutCount, Spot, holds, is_within, matches }
-import ./layout { can_lay_out, can_supply }
+import ./layout { can_lay_out, can_lay_out_beside, can_supply, can_supply_beside }
 import ./orders { Deal, Garment, Need, Order, Panel, Tailor }
 
 // A piece, and the panel that it's taken as.
@@ -134,7 +134,14 @@ pub fn Game.cuts_needed(self, piece: Piece, need: Need) -> CutCount? {
 pub spec fn Game.is_sound_place(self, place: Piece, piece: Piece, need: Need) -> Bool {
   is_within(place, piece)
     and matches(@deal.print, place, need.panel.shape)
-    and layout.can_supply_beside(@deal.print, @bolt.offcuts, place, @rest_of_order(need))
+    and can_supply_beside(@deal.print, @bolt.offcuts, place, @rest_of_order(need))
+}
+
+// Says whether the rest of its order could still be cut, if this panel were taken from this place.
+pub fn Game.leaves_room(self, place: Piece, need: Need) -> Bool {
+  claim result == can_supply_beside(@deal.print, @bolt.offcuts, place, @rest_of_order(need))
+
+  can_lay_out_beside(@deal.print, @bolt.offcuts, place, @rest_of_order(need))
 }
 
 // Lists the other panels that this one's order still lacks.

@@ -59,14 +59,28 @@ pub fn can_lay_out(print: [Spot], pieces: [Piece], panels: [Panel]) -> Bool {
   proof place_by_place(print, pieces, panels)
   match panels {
     [] => true
-    [first] => any_place(print, pieces, first, _ => true)
-    [first, second] =>
-      any_place(print, pieces, first, a => any_place(print, pieces, second, b => are_apart(a, b)))
-    [first, second, third, ..] => any_place(print, pieces, first, a => {
-      any_place(print, pieces, second, b => {
-        are_apart(a, b)
-          and any_place(print, pieces, third, c => are_apart(a, c) and are_apart(b, c))
-      })
+    [first, ..] => any_place(
+      print,
+      pieces,
+      first,
+      place => can_lay_out_beside(print, pieces, place, panels[1..]),
+    )
+  }
+}
+
+// Like `can_lay_out`, for the rest of a garment whose first panel has been given this place.
+pub fn can_lay_out_beside(print: [Spot], pieces: [Piece], place: Piece, panels: [Panel]) -> Bool {
+  proved require panels.size < most_panels
+
+  claim result == can_supply_beside(print, pieces, place, panels)
+
+  proof place_by_place_beside(print, pieces, place, panels)
+  match panels {
+    [] => true
+    [only] => any_place(print, pieces, only, a => are_apart(place, a))
+    [first, second, ..] => any_place(print, pieces, first, a => {
+      are_apart(place, a)
+        and any_place(print, pieces, second, b => are_apart(place, b) and are_apart(a, b))
     })
   }
 }

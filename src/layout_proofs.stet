@@ -6,23 +6,50 @@ proof fn place_by_place(print: [Spot], pieces: [Piece], panels: [Panel]) {
   require panels.size <= most_panels
 
   claim can_supply(print, pieces, panels)
+    == (panels.size == 0 or any place: Piece {
+      is_place(print, pieces, panels[0], place)
+        and can_supply_beside(print, pieces, place, panels[1..])
+    })
+
+  prove if panels.size == 0 { is_layout(print, pieces, panels, []) }
+  prove every places: List<Piece> {
+    if panels.size > 0 and is_layout(print, pieces, panels, places) {
+      is_layout(print, pieces, panels[1..], places[1..])
+        and can_supply_beside(print, pieces, places[0], panels[1..])
+    }
+  }
+
+  prove every place: Piece, places: List<Piece> {
+    if panels.size > 0
+        and is_place(print, pieces, panels[0], place)
+        and is_layout(print, pieces, panels[1..], places)
+        and every other in places { not share_a_square(place, other) } {
+      can_supply(print, pieces, panels)
+    }
+  } by {
+    prove is_layout(print, pieces, panels, [place] + places)
+  }
+}
+
+proof fn place_by_place_beside(print: [Spot], pieces: [Piece], place: Piece, panels: [Panel]) {
+  require panels.size < most_panels
+
+  claim can_supply_beside(print, pieces, place, panels)
     == (panels.size == 0 or any a: Piece {
       is_place(print, pieces, panels[0], a)
+        and not share_a_square(place, a)
         and (panels.size == 1 or any b: Piece {
           is_place(print, pieces, panels[1], b)
+            and not share_a_square(place, b)
             and not share_a_square(a, b)
-            and (panels.size == 2 or any c: Piece {
-              is_place(print, pieces, panels[2], c)
-                and not share_a_square(a, c)
-                and not share_a_square(b, c)
-            })
         })
     })
 
   prove if panels.size == 0 { is_layout(print, pieces, panels, []) }
-  prove every a: Piece, b: Piece, c: Piece {
-    if is_layout(print, pieces, panels, [a, b, c][..panels.size]) {
-      can_supply(print, pieces, panels)
+  prove every a: Piece, b: Piece {
+    if is_layout(print, pieces, panels, [a, b][..panels.size])
+        and every other in [a, b][..panels.size] { not share_a_square(place, other) } {
+      can_supply_beside(print, pieces, place, panels)
     }
   }
 }

@@ -53,7 +53,9 @@ fn progress(state: Game, order: Order) -> Text {
 fn need_text(state: Game, need: Need) -> Text {
   if state.has_panel(need) { return "✓" }
   shape = shape_text(need.panel.shape)
-  near = state.bolt.offcuts.find_where(piece => state.cuts_needed(piece, need) is some(0 | 1))
+  near = state.bolt.offcuts.find_where(
+    piece => valuation.use_for(state, piece, need)?.cuts is some(0 | 1)
+  )
   if near is some(at) { "{shape}:{label(at)}" } else { shape }
 }
 
@@ -118,7 +120,15 @@ pub fn takes(state: Game) -> List<Text> {
     (-panel.garment.fee, Int(panel))
   })
 
-  moves.map(move => advice(state, move))
+  var lines = List<Text>()
+  for move in moves {
+    lines.push(advice(state, move))
+    if move.pick is some(Pick { piece, need }) and not state.leaves_room(piece, need) {
+      lines.push("  But then the {need.panel.garment.name} couldn't be finished.")
+    }
+  }
+
+  lines
 }
 
 // Says what to type for a move, and which panel to get by it.

@@ -14,10 +14,12 @@ test "the books show what's taken, lacking, within one cut and lost" {
   snip(edit state, 0, :left, 2)
   snip(edit state, 0, :left, 5)
   snip(edit state, 1, :bottom, 3)
+
+  // B is a 2x6, but either 2x4 of it would ruin the only mango for the dress's collar.
   expect books(state).join("\n") == """
     Your orders: 0 earned                 Ama's orders: 0 earned
       5 headwrap   5x2:B                   12 trousers   5x2↔:C  5x2↔:C
-     19 shirt      4x3  ✓  2x3↕:B          15 dress      4x2:B  3x1@
+     19 shirt      4x3  ✓  2x3↕:B          15 dress      4x2  3x1@
      26 cap        lost
     """
 }

@@ -606,7 +606,7 @@ test "cuts gives twin panels one line, and is the same while a list is waiting" 
 test "doing as any line of cuts says gets me the piece that it names" (seed: Int) {
   for turn in turns_of(seed) {
     var sitting = copy turn
-    lines = sitting.respond("cuts")
+    lines = sitting.respond("cuts").filter(line => not line.starts_with("  But then the "))
     if lines == ["No move would give you a panel now."] { continue }
     expect Set.of(lines).size == lines.size
 

@@ -48,8 +48,14 @@ pub fn use_for(state: Game, piece: Piece, need: Need) -> Appraisal? {
     }
   }
 
-  cuts = try state.cuts_needed(piece, need)
-  Appraisal { need, cuts, cents: order_worth(state, need, cuts) }
+  places = fitting.places_in(state.deal.print, piece, need.panel.shape)
+  for cuts in 0..5 {
+    if places.any(place => place.cuts == cuts and state.leaves_room(place.rect, need)) {
+      return Appraisal { need, cuts, cents: order_worth(state, need, cuts) }
+    }
+  }
+
+  none
 }
 
 // Returns the fees that the tailor has earned, and the worth of their open orders.
