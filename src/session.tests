@@ -1041,3 +1041,36 @@ test "cuts marks a take that loses its order, which I may still make" {
     "  Your dress order is lost: not enough cloth is left for it.",
   ]
 }
+
+test "one 2x4 isn't valued as both panels of my skirt, or as both of Ama's sleeves" {
+  var (sitting, shown) = after_typing(111, "a l 2,b t 5,1")
+  expect shown.has("B 2x4    4.3 skirt, fits now           5.5 shirt, 1 cut")
+  expect sitting.respond("value b").join("\n") == """
+    B, the 2x4, could give you:
+     4.3 skirt, fits now: the front, 2x4↕
+     4.3 skirt, fits now: the back, 2x4↕
+    B, the 2x4, could give Ama:
+     5.5 shirt, 1 cut: the left sleeve, 2x3↕
+     5.5 shirt, 1 cut: the right sleeve, 2x3↕
+     5.4 dress, fits now: the body, 4x2
+    """
+}
+
+test "panels that aren't twins don't count on the same cloth either" {
+  expect answer_to(111, "a l 2,b t 5,1,value c") == """
+    C, the 3x5, could give you:
+     6.8 kaftan, 2 cuts: the collar, 3x1*
+     4.3 skirt, 2 cuts: the front, 2x4↕
+     4.3 skirt, 2 cuts: the back, 2x4↕
+     2.5 waistcoat, 1 cut: the back, 3x3
+    C, the 3x5, could give Ama:
+    16.9 bib, 1 cut: the front, 3x3*
+     5.5 shirt, 2 cuts: the left sleeve, 2x3↕
+     5.5 shirt, 2 cuts: the right sleeve, 2x3↕
+     5.4 dress, 2 cuts: the collar, 3x1@
+     3.5 blouse, 1 cut: the body, 4x3
+     3.5 blouse, 1 cut: the yoke, 3x2↔
+     3.3 headwrap, 1 cut: the cloth, 5x2
+     3.0 dress, 2 cuts: the body, 4x2
+    """
+}
