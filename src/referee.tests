@@ -411,17 +411,35 @@ fn Referee.places(self, r: Rect, panel: Panel) -> List<Place> {
 // One use for an offcut: its worth in cents, how that's written, and the panel that it's for.
 data Use { cents: Int, text: Text, panel: Panel }
 
-// The order's fee is reduced for this panel, and then for the nearest source of each other one.
-fn Referee.use_for(self, r: Rect, need: Need) -> Use? {
+fn Rect.overlaps(self, other: Rect) -> Bool {
+  max(@left, other.left) < min(@right, other.right)
+    and max(@top, other.top) < min(@bottom, other.bottom)
+}
+
+// The order's fee is reduced for this panel, and then for the nearest source of each other one
+// that's clear of it.
+fn Referee.cents_at(self, place: Place, need: Need) -> Int {
   percent = [80, 65, 45, 35, 30]
-  by_cuts = @places(r, need.panel).sorted_by(place => place.cuts)
-  cuts = try by_cuts.first_where(place => @could_finish_with(r, place.rect, need))?.cuts
-  var cents = need.panel.garment.fee * percent[cuts]
+  var cents = need.panel.garment.fee * percent[place.cuts]
   for other in @lacks(need.order()).filter(other => other != need) {
-    sources = @table.flat_map(from => @places(from, other.panel))
+    sources = @table
+      .flat_map(from => @places(from, other.panel))
+      .filter(source => not source.rect.overlaps(place.rect))
     nearest = sources.map(source => source.cuts).min() else panic("it's lost")
     cents = cents * percent[nearest] / 100
   }
+
+  cents
+}
+
+// Goes by the best of the nearest places that keep the order.
+fn Referee.use_for(self, r: Rect, need: Need) -> Use? {
+  by_cuts = @places(r, need.panel).sorted_by(place => place.cuts)
+  cuts = try by_cuts.first_where(place => @could_finish_with(r, place.rect, need))?.cuts
+  cents = try by_cuts
+    .filter(place => place.cuts == cuts and @could_finish_with(r, place.rect, need))
+    .map(place => @cents_at(place, need))
+    .max()
 
   distance = ["fits now", "1 cut", "2 cuts", "3 cuts", "4 cuts"][cuts]
   text = "{(F64(cents) / 100.0).to_fixed(1)} {need.panel.garment.name}, {distance}"
