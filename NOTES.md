@@ -81,6 +81,8 @@ taken back, and Ama's replies to them.
   would lose.
 - An offcut that could give a wanted panel only by losing its order stays on the table, even if it
   shows no worth in either book.
+- In a value, another panel's cuts are counted on its offcut as it lies now, before this panel is cut
+  out. So each 2x4 of a 4x4 is one cut away.
 - `try` takes any move as I'd type it, or a waiting choice's number, and refuses it in the same words.
   Anything else after `try`, or nothing, isn't a command.
 - `try` gives the parts of a cut, the named side's first. Then, for each choice in the list's order,

@@ -53,7 +53,11 @@ panel that loses its order, and `cuts` marks such a move:
       But then the dress couldn't be finished.
 
 Each offcut is valued for both books: the fee of the best order that it could serve, reduced for
-every panel and cut that the order still needs. It's an estimate, and Ama plays by it.
+every panel and cut that the order still needs. Each of the order's other panels is counted at its
+fewest cuts from cloth that's clear of this panel's place. If several places have this panel's fewest
+cuts, the highest worth is shown. It's still an estimate, since the two other panels of an order may
+count on the same cloth. Ama and the hints keep a rougher one, which takes each panel from wherever
+it's nearest, even if another panel of the order needs that cloth.
 
 An order is lost as soon as the panels that it lacks can't all be cut from the table together, each
 from cloth of its own. A 4x4 can give two `2x4↕`, but a 3x6 can't. Each order is judged alone, so
@@ -104,8 +108,8 @@ from the words of the verdict's last line.
 - An offcut has a use for a wanted panel exactly when it has a place for it, beside which the rest of
   the order can be laid out. Its count of cuts, as in `2 cuts`, is the fewest sides that have to be
   cut at any such place.
-- That the books' letters go by those uses, and that `cuts` marks just the takes that lose their
-  order, are only tested.
+- The worth of each use is only tested. So is that the books' letters go by those uses, and that
+  `cuts` marks just the takes that lose their order.
 
 **A turn**
 - Every legal move is accepted, and any other is refused and changes nothing. A legal move cuts one

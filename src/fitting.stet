@@ -119,27 +119,67 @@ pub fn places_in(print: [Spot], piece: Piece, shape: Shape) -> List<Place> {
         and place.cuts == sides_to_cut(place.rect, piece))
   }
 
-  var rects = rectangles_in(piece, shape.long, shape.short)
-  if shape.long != shape.short { rects += rectangles_in(piece, shape.short, shape.long) }
-  rects.filter(rect => fits(print, rect, shape)).map(rect => {
-    cuts = cuts_around(piece, rect.x, rect.y, rect.width, rect.height) else panic("it's within")
-    Place { rect, cuts }
-  })
+  Shape { long, short, grain, motif } = shape
+  match grain {
+    :along => places_for(print, piece, long, short, motif)
+    :either if long != short =>
+      places_for(print, piece, long, short, motif) + places_for(print, piece, short, long, motif)
+    :across | :either => places_for(print, piece, short, long, motif)
+  }
 }
 
-fn rectangles_in(piece: Piece, width: Span, height: Span) -> List<Piece> {
-  claim every rect: Piece {
-    result.has(rect) == (is_within(rect, piece) and rect.width == width and rect.height == height)
+// Like `places_in`, for a panel that lies one given way.
+fn places_for(
+  print: [Spot],
+  piece: Piece,
+  width: Span,
+  height: Span,
+  motif: Motif?,
+) -> List<Place> {
+  claim every place: Place {
+    result.has(place)
+      == (is_within(place.rect, piece)
+        and lies_as(print, place.rect, width, height, motif)
+        and place.cuts == sides_to_cut(place.rect, piece))
   }
 
-  var rects = List<Piece>()
+  if motif is not none {
+    return print
+      .filter(spot => motif == spot.motif)
+      .filter_map(spot => place_at(piece, spot.x - width / 2, spot.y - height / 2, width, height))
+  }
+
+  var places = List<Place>()
   for x in piece.x..piece.x + piece.width - width + 1 {
+    invariant every place: Place {
+      places.has(place) == (is_plain_place(place, piece, width, height) and place.rect.x < x)
+    }
+
     for y in piece.y..piece.y + piece.height - height + 1 {
-      rects.push(Piece { x, y, width, height })
+      invariant every place: Place {
+        places.has(place)
+          == (is_plain_place(place, piece, width, height)
+            and (place.rect.x < x or (place.rect.x == x and place.rect.y < y)))
+      }
+
+      places.push(place_at(piece, x, y, width, height) else panic("it's within the piece"))
     }
   }
 
-  rects
+  places
+}
+
+spec fn is_plain_place(place: Place, piece: Piece, width: Int, height: Int) -> Bool {
+  is_within(place.rect, piece)
+    and place.rect.width == width
+    and place.rect.height == height
+    and place.cuts == sides_to_cut(place.rect, piece)
+}
+
+// Returns none if the rectangle sticks out of the piece.
+fn place_at(piece: Piece, x: Int, y: Int, width: Span, height: Span) -> Place? {
+  cuts = try cuts_around(piece, x, y, width, height)
+  Place { rect: Piece { x, y, width, height }, cuts }
 }
 
 // Like `cuts_needed`, for a panel that lies one given way.

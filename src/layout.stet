@@ -161,7 +161,7 @@ fn any_place_lying(
   false
 }
 
-fn are_apart(a: Piece, b: Piece) -> Bool {
+pub fn are_apart(a: Piece, b: Piece) -> Bool {
   claim result == not share_a_square(a, b)
 
   // If they share any square, they share this one.

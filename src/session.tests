@@ -705,7 +705,7 @@ test "undo shows the table as it was, and an order that was lost is open again" 
 
   expect sitting.respond("undo") == table + ["You take back your last move.", "Your cut?"]
   expect is_same(sitting, Session { ..before, moves_taken_back: 1 })
-  expect sitting.respond("value C").has(" 5.1 trousers, 1 cut: the left leg, 5x2↔")
+  expect sitting.respond("value C").has(" 3.5 trousers, 1 cut: the left leg, 5x2↔")
 }
 
 test "cuts is about the table that undo brought back" {

@@ -1,11 +1,12 @@
 // What the cloth on the table is worth to an order book.
 //
-// An open order is worth its fee, times the chance of getting each panel that it lacks. The rival
-// plays by these values, and the player is shown them.
+// An open order is worth its fee, times the chance of getting each panel that it lacks. The player
+// is shown values that go by where each panel would lie. The rival plays by a rougher estimate.
 import ./cloth { Piece }
-import ./fitting { CutCount, sides_to_cut }
+import ./fitting { CutCount, Place, sides_to_cut }
 import ./game { Game }
-import ./orders { Need, Tailor }
+import ./layout
+import ./orders { Need, Order, Tailor }
 
 // Worth is counted in hundredths of a coin.
 pub const cents_per_coin = 100
@@ -19,6 +20,8 @@ table chance(cuts: CutCount) -> Int {
   3 => 35
   4 => 30
 }
+
+fn reduced(cents: Int, cuts: CutCount) -> Int { cents * chance(cuts) / 100 }
 
 // The best use that a tailor has for an offcut.
 pub data Appraisal { need: Need, cuts: CutCount, cents: Int }
@@ -49,35 +52,71 @@ pub fn use_for(state: Game, piece: Piece, need: Need) -> Appraisal? {
   }
 
   places = fitting.places_in(state.deal.print, piece, need.panel.shape)
+  prove every rect: Piece {
+    if state.is_sound_place(rect, piece, need) {
+      places.has(Place { rect, cuts: sides_to_cut(rect, piece) })
+    }
+  }
+
   for cuts in 0..5 {
-    if places.any(place => place.cuts == cuts and state.leaves_room(place.rect, need)) {
-      return Appraisal { need, cuts, cents: order_worth(state, need, cuts) }
+    invariant every place in places {
+      place.cuts >= cuts or not state.leaves_room(place.rect, need)
+    }
+
+    nearest = places.filter(place => place.cuts == cuts and state.leaves_room(place.rect, need))
+    if not nearest.is_empty() {
+      return Appraisal { need, cuts, cents: best_worth(state, need, nearest) }
     }
   }
 
   none
 }
 
-// Returns the fees that the tailor has earned, and the worth of their open orders.
+// Values the order that `need` belongs to, given that this panel comes from the best of these
+// places, and each other panel from cloth that's clear of it. Two of those may share cloth.
+fn best_worth(state: Game, need: Need, places: [Place]) -> Int {
+  proved require not places.is_empty()
+
+  fee = need.panel.garment.fee * cents_per_coin
+  var worths = places.map(place => reduced(fee, place.cuts))
+  for panel in state.rest_of_order(need) {
+    sources =
+      state.bolt.offcuts.flat_map(piece => fitting.places_in(state.deal.print, piece, panel.shape))
+    for at, place in places {
+      cuts = fewest_clear_of(sources, place.rect) else panic("the place leaves room for the rest")
+      worths[at] = reduced(worths[at], cuts)
+    }
+  }
+
+  worths.max() else panic("there's a worth for each place")
+}
+
+// Returns the fewest cuts that would free one of these places, of those that are clear of `taken`.
+fn fewest_clear_of(places: [Place], taken: Piece) -> CutCount? {
+  var fewest: CutCount? = none
+  for place in places {
+    if layout.are_apart(place.rect, taken) { fewest = fitting.fewer(fewest, place.cuts) }
+  }
+
+  fewest
+}
+
+// Returns the fees that the tailor has earned, and the rough worth of their open orders.
 pub fn book_worth(state: Game, tailor: Tailor) -> Int {
   var cents = state.earned(tailor) * cents_per_coin
   for order in state.deal.orders {
-    if order.tailor != tailor { continue }
-    need = state.wanted.first_where(need => need.order() == order) else continue
-    cents += order_worth(state, need, fewest_cuts(state, need))
+    if order.tailor == tailor and state.is_open(order) { cents += rough_worth(state, order) }
   }
 
   cents
 }
 
-// Values the order that `need` belongs to, given that this panel is `cuts` away, and that the
-// order's other panels come from whichever offcuts suit them best.
-fn order_worth(state: Game, need: Need, cuts: CutCount) -> Int {
-  var cents = need.panel.garment.fee * cents_per_coin * chance(cuts) / 100
-  for other in state.wanted {
-    if other != need and other.order() == need.order() {
-      cents = cents * chance(fewest_cuts(state, other)) / 100
-    }
+// Values an open order as if each panel that it lacks came from whichever offcut suits it best,
+// even where two of them would need the same cloth.
+fn rough_worth(state: Game, order: Order) -> Int {
+  var cents = order.garment.fee * cents_per_coin
+  for need in state.wanted {
+    if need.order() == order { cents = reduced(cents, fewest_cuts(state, need)) }
   }
 
   cents
