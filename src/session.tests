@@ -1074,3 +1074,39 @@ test "panels that aren't twins don't count on the same cloth either" {
      3.0 dress, 2 cuts: the body, 4x2
     """
 }
+
+test "a size from my book is refused with word that turning it works" {
+  var sitting = after_typing(3, "a 6x9,a t 2").0
+  two_cuts = "A cut runs right across, so keep the whole width or the whole height."
+  refusal: List<Text> = [
+    "A is 9x4, so it can't be cut to 4x2.",
+    two_cuts,
+    "Turned, it would give you a panel: cut A 2x4.",
+  ]
+
+  expect sitting.respond("a 4x2") == refusal and sitting.respond("try cut a 04x2") == refusal
+  expect choices_after(edit sitting, "a 2x4")
+    == ["  1. the 2x4 as the front of the apron", "  2. the 2x4 as the body of the dress"]
+
+  expect sitting.respond("a 4x2") == refusal
+  expect sitting.respond("a 4x1") == ["A is 9x4, so it can't be cut to 4x1.", two_cuts]
+  expect sitting.respond("d 2x4")
+    == ["D is 9x2, so it can't be cut to 2x4.", "Turned, it would give you a panel: cut D 4x2."]
+  expect sitting.respond("e 3x4") == ["E is 9x3, so it can't be cut to 3x4."]
+  expect sitting.respond("a 0x2") == ["A is 9x4, so it can't be cut to 0x2."]
+  expect sitting.respond("1").has("You take the 2x4 as the front of the apron.")
+}
+
+test "so is an offcut's own size, turned" {
+  var sitting = after_typing(111, "a l 2,b t 5,1").0
+  expect sitting.respond(each("b 4x2", "try b 4x2"))
+    == ["B is 2x4, so it can't be cut to 4x2.", "Turned, it would give you a panel: cut B 2x4."]
+  expect sitting.respond("b 4x1") == ["B is 2x4, so it can't be cut to 4x1."]
+}
+
+test "a size still means the top left corner, though my motif is at the other end" {
+  var sitting = after_typing(3, "a 18x7").0
+  expect sitting.respond("c 3x3").has("You take the 3x3 as the back of the waistcoat.")
+  _ = sitting.respond("undo")
+  expect sitting.respond("cuts")[0] == "cut C right 3, to get the 3x3 as the crown of the cap."
+}
