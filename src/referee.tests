@@ -707,3 +707,45 @@ test "a cut by size frees just that corner, and does what try said it would" (
     }
   }
 }
+
+// No panel has a side longer than 6, so this covers every size that could be suggested.
+test "a refusal suggests the turned size just when that gets me a panel" (seed: Int) {
+  sizes = List.filled_by(64, n => (n / 8, n % 8))
+  var sitting = session.start(seed, :apprentice, :player).0, rng = random.new(seed)
+  while not sitting.is_finished() {
+    referee = referee_for(sitting.state)
+    outcomes = referee.outcomes().keys()
+    for at, from in referee.table {
+      corners = outcomes.filter_map(outcome => {
+        (part, _) = try outcome.taken
+        if outcome.from == from and part == outcome.parts[0] { part.size() } else { none }
+      })
+
+      for (width, height) in sizes {
+        answer = sitting.respond("try {label(at)} {width}x{height}")
+        if not answer[0].contains("can't be cut to") { continue }
+        expect sitting.respond("{label(at)} {width}x{height}") == answer
+
+        turned = "{height}x{width}"
+        command = "cut {label(at)} {turned}"
+        suggestions = answer.filter(line => line.starts_with("Turned"))
+        expect suggestions.size == Int(corners.has(turned))
+        if suggestions.is_empty() { continue }
+        expect answer.last() == "Turned, it would give you a panel: {command}."
+
+        var follower = copy sitting
+        type_and_choose(edit follower, command)
+        taken = follower.state.bolt.panels[referee.held.size]
+        expect taken.need.tailor == :player and rect(taken.piece).size() == turned
+      }
+    }
+
+    move = random_move(sitting.state, edit rng)
+    type_and_choose(edit sitting, typed(move.at, move.cut))
+  }
+}
+
+// Types a move, and takes the first choice if a list comes up.
+fn type_and_choose(edit sitting: session.Session, line: Str) {
+  if sitting.respond(line)[0].starts_with("Which will you take?") { _ = sitting.respond("1") }
+}
