@@ -1,13 +1,12 @@
 # Notes
 
 ## Open question
-**What should a size do that's both narrower and shorter than its offcut, such as `B 4x2` on a 6x6?**
-The ticket "Let me cut by size" asks for a piece from the top left corner, and doesn't list this
-among its refusals. But that piece needs a cut that stops halfway, or two cuts in one turn, and
-SPEC.md and rule 1 below allow only one cut, from edge to edge. Cutting just a 6x2 or a 4x6 would
-break rule 19. So it's refused, at no cost, with `B is 6x6, so it can't be cut to 4x2.` and then
-`A cut runs right across, so keep the whole width or the whole height.` To allow it, the owner would
-have to change the rule of one straight cut a turn.
+**Should a turned size be suggested when taking that panel loses its order?** With `--seed 1224`, after
+`a t 6, b l 7, b l 4, d t 3, 1, c t 1, a l 3, c l 3, b t 3, take e`, typing `a 2x4` gets
+`Turned, it would give you a panel: cut A 4x2.` That's true, but the cut loses the dress. The ticket
+"A win passed up, and advice that misleads" asks for that line whenever the piece fits an open order,
+and for a warning only in `cuts`. So the line is given with no warning, and rule 22 is read as being
+about the books, the offcuts' rows and `value`. A hint may name such a take too.
 
 ## Rules that must always hold
 The rules about cloth, fees and coming to an end speak of the moves that stand: those that I haven't
@@ -41,6 +40,7 @@ taken back, and Ama's replies to them.
 21. Neither Ama nor a hint passes up a move that wins the duel at once.
 22. No offcut is named or valued for a panel that it can't give without losing the order, and `cuts`
     marks each take that loses it.
+23. A turned size that's suggested gets me a panel when I type it.
 
 ## Other rules
 - The rival is always the computer. There's no game for two people.
@@ -69,6 +69,10 @@ taken back, and Ama's replies to them.
 - A cut by size is the cut from the left or the top that gives that size, and is reported as one.
   The size is never turned, and needn't fit an order. The offcut's own size means `take`. `cuts` and
   hints still name a side.
+- A size that's both narrower and shorter than its offcut is refused, with "A cut runs right across,
+  so keep the whole width or the whole height."
+- A turned size is suggested only if the top left piece itself fits one of my open orders, and not if
+  just the rest of the offcut would. It's written as a size, even when it's the offcut's own.
 - A size is digits, `x` and digits, with no sign or spaces. One that's wider or taller than the
   offcut, or has a side of 0, is refused, however many digits it has. The refusal gives it without
   leading zeros.

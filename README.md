@@ -31,7 +31,12 @@ UTF-8 and 80 columns.
 
 A cut by size is still one straight cut, so it has to keep the offcut's whole width or its whole
 height. A 6x6 can be cut to `6x2` or `2x6`, but not to `4x2`, which takes two turns. The size is
-never turned for you, and the offcut's own size means `take`.
+never turned for you, and the offcut's own size means `take`. But if a size is refused, and turning
+it would get you a panel, you're told so: `Turned, it would give you a panel: cut A 2x4.`
+
+**A size always means the top left corner,** even when the motif that you want is at the other end.
+So if your book shows `3x3@:C`, typing `c 3x3` may miss the mango, or take another panel. Type `cuts`
+to see which side to cut from.
 
 If a cut halves an offcut, the choices and the hint say which half they mean, as it lies in the
 picture: `the top 3x3 as the back of the waistcoat`.
@@ -134,6 +139,8 @@ from the words of the verdict's last line.
 - A cut by size is played only as the one straight cut that frees a piece of just that width and
   height from the offcut's top left corner, or as a pick-up if that's the offcut's own size. If
   that's a legal move it's accepted, and any other size changes nothing.
+- A turned size is found to give you a panel exactly when a legal move cuts that corner and takes it
+  for one of your orders. That a refusal then suggests that very size is only tested.
 - Each choice that's waiting is legal, and choosing it gets you its very piece. If that piece is
   half of the offcut, which half is worked out correctly.
 
@@ -169,6 +176,8 @@ from the words of the verdict's last line.
 - Whole duels are played by size, to check that `try`, the report and the panel that you get all
   agree with the referee. At each turn of other duels, every size from 0 to just past one offcut's
   is tried and typed, and has to be refused or go exactly as the same cut by side does.
+- At each turn of random duels, every size up to 7x7 is tried on every offcut. A refusal has to
+  suggest the turned size just when the referee allows it, and each suggestion is typed.
 - Random duels with `undo`, `cuts` and `try` mixed in are typed again with only the moves that stand,
   to check that the hints and the answers are the same, apart from the count. The script also takes
   back and repeats its moves against the master.

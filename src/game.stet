@@ -2,7 +2,7 @@
 part game_proofs
 
 import ./bolt { Bolt, Taken, pieces_of }
-import ./cloth { Cut, Piece }
+import ./cloth { Cut, Dimensions, Piece, frees_corner }
 import ./fitting { CutCount, Spot, holds, is_within, matches }
 import ./layout { can_lay_out, can_lay_out_beside, can_supply, can_supply_beside }
 import ./orders { Deal, Garment, Need, Order, Panel, Tailor }
@@ -281,6 +281,24 @@ spec fn is_same_choice(a: Pick, b: Pick) -> Bool {
   a.piece == b.piece
     and a.need.order() == b.need.order()
     and a.need.panel.shape == b.need.panel.shape
+}
+
+// Says whether the tailor on turn could cut an offcut to this size, and take that piece as a panel.
+pub fn Game.can_take_corner(self, at: Size, size: Dimensions) -> Bool {
+  proved require at < @bolt.offcuts.size
+
+  claim succeeds
+    and result == any move: Move {
+      move.at == at and frees_corner(@bolt.offcuts[at], move.cut, size) and @is_named_take(move)
+    }
+
+  offcut = @bolt.offcuts[at]
+  cut = offcut.cut_to(size) catch _ { return false }
+  corner = Piece { ..offcut, width: size.width, height: size.height }
+  prove parts_of(@bolt.offcuts, at, cut).first() == corner
+  picks = @picks_of(corner)
+  prove every pick in picks { @is_named_take(Move { at, cut, pick }) }
+  not picks.is_empty()
 }
 
 pub fn Game.moves(self) -> List<Move> {

@@ -1,7 +1,7 @@
 // One sitting at the table: answers each of the player's lines, and plays Ama's turns.
 import random
 import ./bolt { Taken }
-import ./cloth { Cut }
+import ./cloth { Cut, Dimensions }
 import ./commands { Command, Request, TypedSize }
 import ./game { Game, Move, Pick, most_turns, turns_left }
 import ./orders { Tailor }
@@ -234,16 +234,21 @@ fn Session.moves_for(self, request: Request) -> List<Move> {
 
 // Returns the cut that a size stands for, or none if it's the offcut's own size.
 fn Session.cut_for(self, name: Str, typed: TypedSize) -> Cut? {
-  offcut = @state.bolt.offcuts[@find(name) else fail Refused { answer: no_such_offcut(name) }]
-  refusal = "{name} is {offcut.size_text()}, so it can't be cut to {typed.text}."
-  size = typed.dimensions else fail Refused { answer: [refusal] }
+  at = @find(name) else fail Refused { answer: no_such_offcut(name) }
+  offcut = @state.bolt.offcuts[at]
+  var answer: List<Text> = ["{name} is {offcut.size_text()}, so it can't be cut to {typed.text}."]
+  size = typed.dimensions else fail Refused { answer }
   offcut.cut_to(size) catch misfit {
-    match misfit {
-      :out_of_range => fail Refused { answer: [refusal] }
-      :needs_two_cuts => fail Refused {
-        answer: [refusal, "A cut runs right across, so keep the whole width or the whole height."],
-      }
+    if misfit is :needs_two_cuts {
+      answer.push("A cut runs right across, so keep the whole width or the whole height.")
     }
+
+    turned = Dimensions { width: size.height, height: size.width }
+    if @state.can_take_corner(at, turned) {
+      answer.push("Turned, it would give you a panel: cut {name} {turned.width}x{turned.height}.")
+    }
+
+    fail Refused { answer }
   }
 }
 

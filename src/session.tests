@@ -57,6 +57,7 @@ test "a size that would need two cuts is refused, even if it fits an order" {
   expect sitting.respond(each("b 2x5", "try b 2x5")) == [
     "B is 5x9, so it can't be cut to 2x5.",
     "A cut runs right across, so keep the whole width or the whole height.",
+    "Turned, it would give you a panel: cut B 5x2.",
   ]
   expect is_same(sitting, with_a_strip())
 }
@@ -1102,6 +1103,12 @@ test "so is an offcut's own size, turned" {
   expect sitting.respond(each("b 4x2", "try b 4x2"))
     == ["B is 2x4, so it can't be cut to 4x2.", "Turned, it would give you a panel: cut B 2x4."]
   expect sitting.respond("b 4x1") == ["B is 2x4, so it can't be cut to 4x1."]
+}
+
+test "a turned size is suggested even if its panel would lose the order, as try then says" {
+  var sitting = with_one_place_for_a_collar().0
+  expect sitting.respond("a 2x4").last() == "Turned, it would give you a panel: cut A 4x2."
+  expect sitting.respond("try cut A 4x2").has("  Your dress order would be lost.")
 }
 
 test "a size still means the top left corner, though my motif is at the other end" {
