@@ -45,7 +45,6 @@ proof fn place_by_place_beside(print: [Spot], pieces: [Piece], place: Piece, pan
         })
     })
 
-  prove if panels.size == 0 { is_layout(print, pieces, panels, []) }
   prove every a: Piece, b: Piece {
     if is_layout(print, pieces, panels, [a, b][..panels.size])
         and every other in [a, b][..panels.size] { not share_a_square(place, other) } {
