@@ -1,13 +1,5 @@
 # Notes
 
-## Open question
-**Should a turned size be suggested when taking that panel loses its order?** With `--seed 1224`, after
-`a t 6, b l 7, b l 4, d t 3, 1, c t 1, a l 3, c l 3, b t 3, take e`, typing `a 2x4` gets
-`Turned, it would give you a panel: cut A 4x2.` That's true, but the cut loses the dress. The ticket
-"A win passed up, and advice that misleads" asks for that line whenever the piece fits an open order,
-and for a warning only in `cuts`. So the line is given with no warning, and rule 22 is read as being
-about the books, the offcuts' rows and `value`. A hint may name such a take too.
-
 ## Rules that must always hold
 The rules about cloth, fees and coming to an end speak of the moves that stand: those that I haven't
 taken back, and Ama's replies to them.
@@ -15,35 +7,30 @@ taken back, and Ama's replies to them.
 1. Every cut runs straight from one edge of a piece to the opposite edge.
 2. No cloth appears or vanishes: the table, the panels and the scraps always make up the bolt.
 3. A panel counts only if its size, grain and motif match the order.
-4. No panel serves two garments.
+4. No panel serves two garments, and no panel of an order is taken twice. The held, wanted and lost
+   panels make up the two books.
 5. I'm paid for a garment once, and only when I have all of its panels.
-6. Cloth that could still give someone a panel is never thrown away.
-7. A move that's refused costs me nothing, and the duel always comes to an end.
-8. No two lines of a list of choices read the same.
-9. The piece that I get is the one that my chosen line named.
-10. A hint that takes a panel tells me exactly which choice to make.
-11. A legal move is accepted, the cut that's made is the one that I asked for, and the panel goes to
-    the tailor on turn.
-12. A panel of an order is taken at most once, and the held, wanted and lost panels make up the two
-    books.
-13. A lost order is closed, useless cloth is swept up, and an unfinished duel always has a move.
-14. An order is never shown as open, or given a value, when the table can't supply all the panels
-    that it lacks.
-15. An order that could still be finished is never closed, and cloth that could give it a panel is
-    never thrown away.
-16. A duel runs exactly as if I'd typed only the moves that stand, apart from the count of those that
+6. An order is closed as lost just when the table can't supply all the panels that it lacks, and is
+   then never shown as open or given a value. Cloth is swept up just when it can't give a panel to
+   an open order.
+7. An unfinished duel always has a move, and the duel always comes to an end.
+8. A legal move is accepted, and one that's refused costs me nothing. The cut that's made is the one
+   that I asked for, so a cut by size cuts off just the size that I typed, and the panel goes to the
+   tailor on turn.
+9. No two lines of a list of choices read the same.
+10. The piece that I get is the one that was named, whether by my chosen line, by a hint or by a
+    line of `cuts`. So a hint tells me exactly which choice to make. `cuts` misses no panel that I
+    could take.
+11. A duel runs exactly as if I'd typed only the moves that stand, apart from the count of those that
     I took back.
-17. What `try` says is true of that move, and misses none of Ama's chances.
-18. `cuts` misses no panel that I could take, and each of its moves gets me the piece that it names.
-19. The piece that a cut by size cuts off has just the size that I typed.
-20. What `try` says of a cut by size is what that cut then does.
-21. Neither Ama nor a hint passes up a move that wins the duel at once.
-22. No offcut is named or valued for a panel that it can't give without losing the order, and `cuts`
-    marks each take that loses it.
-23. A turned size that's suggested gets me a panel when I type it.
+12. What `try` says of a move, by side or by size, is what that move then does, and it misses none of
+    Ama's chances.
+13. Neither Ama nor a hint passes up a move that wins the duel at once.
+14. The books, the offcuts' rows and `value` never name or value an offcut for a panel that it can't
+    give without losing the order, and `cuts` marks each take that loses it.
+15. A turned size that's suggested gets me a panel when I type it.
 
 ## Other rules
-- The rival is always the computer. There's no game for two people.
 - If a cut gives a part that fits, a panel has to be taken, and the tailor only chooses which.
 - The duel ends when no piece on the table can give a panel to an order that's still open. Equal
   fees are a draw.
@@ -67,8 +54,7 @@ taken back, and Ama's replies to them.
 - Choices for the part on the side that the player typed come first, or after a cut by size, those
   for the top left part.
 - A cut by size is the cut from the left or the top that gives that size, and is reported as one.
-  The size is never turned, and needn't fit an order. The offcut's own size means `take`. `cuts` and
-  hints still name a side.
+  The size needn't fit an order.
 - A size that's both narrower and shorter than its offcut is refused, with "A cut runs right across,
   so keep the whole width or the whole height."
 - A turned size is suggested only if the top left piece itself fits one of my open orders, and not if
@@ -78,13 +64,10 @@ taken back, and Ama's replies to them.
   leading zeros.
 - A cut may leave out the word `cut` only if it then starts with one or two letters, as a label has.
   So `cut left 3` and `cut 6x2` aren't commands, and get an example of one.
-- A mistyped or impossible command doesn't use up the turn, and a hint doesn't change Ama's play.
 - `cuts` names a cut from the side where its panel lies, and twin panels share a line. It sorts by
   highest fee, then the panel's place in its order, then offcut, then left, right, top, bottom.
 - The warning in `cuts` is only about the order that the panel is for, and not others that the move
   would lose.
-- An offcut that could give a wanted panel only by losing its order stays on the table, even if it
-  shows no worth in either book.
 - In a value, another panel's cuts are counted on its offcut as it lies now, before this panel is cut
   out. So each 2x4 of a 4x4 is one cut away.
 - `try` takes any move as I'd type it, or a waiting choice's number, and refuses it in the same words.

@@ -57,6 +57,9 @@ panel that loses its order, and `cuts` marks such a move:
     cut A left 4, to get the 4x2 as the body of the dress.
       But then the dress couldn't be finished.
 
+A turned size is suggested even if its panel would lose the order, and a hint may name such a take.
+It's `cuts` and `try` that give the warning.
+
 Each offcut is valued for both books: the fee of the best order that it could serve, reduced for
 every panel and cut that the order still needs. Each of the order's other panels is counted at its
 fewest cuts from cloth that's clear of this panel's place. If several places have this panel's fewest
