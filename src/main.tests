@@ -47,3 +47,37 @@ test "a duel that I leave unfinished doesn't count the moves that I took back" w
     expect run.stdout.ends_with("You take back your last move.\nYour cut?\n{unfinished}")
   })
 }
+
+test "? shows the help while a list is waiting, and nothing is read after quit" with scenarios {
+  with_program(() => {
+    list = """
+      Which will you take? Type its number, or make a different cut.
+        1. the 3x3 as the back of the waistcoat
+        2. the 3x3 as the crown of the cap
+
+      """
+    run = run_command("--seed 1", input: "a t 2\nc r 3\n?\n\nQUIT\n2\nlook\n")
+    expect run.exit_code == 0
+    expect run.stdout.contains("{list}You and Ama have bought one bolt of cloth")
+    expect run.stdout.ends_with("  help, quit\n{list}{unfinished}")
+  })
+}
+
+test "a seed may be negative" with scenarios {
+  with_program(() => {
+    run = run_command("--seed -5 --second", input: "a l 4\nundo\nundo\n")
+    expect run.exit_code == 0
+    expect run.stdout.starts_with("TAILORS SHARING A BOLT: deal -5, against Ama the apprentice\n")
+    expect run.stdout.contains("Ama cuts 5 off the right of the 18x9.\n")
+    expect run.stdout.contains("Ama cuts 3 off the bottom of the 5x9.\n")
+    expect run.stdout.ends_with("Your cut?\nThere's no move to take back.\n{unfinished}")
+  })
+}
+
+test "a rival that there isn't is refused, with the names of those that there are" with scenarios {
+  with_program(() => {
+    run = run_command("--rival wizard")
+    expect run.exit_code == 2 and run.stdout == ""
+    expect run.stderr.contains("apprentice, journeyman, master")
+  })
+}

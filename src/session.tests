@@ -1109,6 +1109,10 @@ test "a turned size is suggested even if its panel would lose the order, as try 
   var sitting = with_one_place_for_a_collar().0
   expect sitting.respond("a 2x4").last() == "Turned, it would give you a panel: cut A 4x2."
   expect sitting.respond("try cut A 4x2").has("  Your dress order would be lost.")
+  expect news(sitting.respond("a 4x2")).lines()[1..3] == [
+    "You take the 4x2 as the body of the dress.",
+    "  Your dress order is lost: not enough cloth is left for it.",
+  ]
 }
 
 test "a size still means the top left corner, though my motif is at the other end" {
@@ -1116,4 +1120,32 @@ test "a size still means the top left corner, though my motif is at the other en
   expect sitting.respond("c 3x3").has("You take the 3x3 as the back of the waistcoat.")
   _ = sitting.respond("undo")
   expect sitting.respond("cuts")[0] == "cut C right 3, to get the 3x3 as the crown of the cap."
+}
+
+test "value says so when an offcut gives one tailor nothing" {
+  expect answer_to(292, "a l 2,value b") == """
+    B, the 1x9, could give you nothing.
+    B, the 1x9, could give Ama:
+     4.4 kaftan, 1 cut: the collar, 3x1*
+    """
+  expect answer_to(292, "a l 2,value c") == """
+    C, the 1x9, could give you:
+     3.0 dress, 2 cuts: the collar, 3x1@
+    C, the 1x9, could give Ama nothing.
+    """
+}
+
+test "a long list of scraps goes on to the next line" {
+  typed = "a r 1,a r 6,c r 1,a l 1,d l 2,c l 2,f b 4,a t 3,h b 3,g l 1,c b 2,c t 1"
+  expect news_after(921, typed) == """
+    You cut 1 off the top of the 1x5.
+      To the scrap basket: 1x1.
+    Ama cuts 1 off the left of the 2x5.
+      Your headwrap order is lost: not enough cloth is left for it.
+      Your dress order is lost: not enough cloth is left for it.
+      To the scrap basket: 1x5, 1x9, 1x6, 2x3, 3x3, 1x4, 1x6, 3x3, 1x5, 1x4, 1x7,
+      3x3.
+    The table is bare. Of 162 squares, 48 became panels and 114 scraps.
+    Ama wins, 58 to 0.
+    """
 }
