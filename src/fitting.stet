@@ -1,4 +1,8 @@
 // What an order asks of a panel, and whether a piece of cloth can provide it.
+//
+// - `fits` says whether a piece would do just as it lies.
+// - `any_place` searches a panel's places in a piece, and `places_in` lists them, by the same walk.
+// - `cuts_needed` says only how near the nearest place is, and is much quicker than that walk.
 import ./cloth { Column, Piece, Row, bolt_width }
 
 pub type Motif = mango | star
@@ -54,39 +58,6 @@ pub fn fits(print: [Spot], piece: Piece, shape: Shape) -> Bool {
   print.has(Spot { x: piece.x + piece.width / 2, y: piece.y + piece.height / 2, motif })
 }
 
-// A panel has four sides, and each takes at most one cut.
-pub type CutCount = Int where 0 <= it <= 4
-
-// Returns the fewest cuts that would free such a panel from the piece, or none if it holds none.
-pub fn cuts_needed(print: [Spot], piece: Piece, shape: Shape) -> CutCount? {
-  claim (result is not none) == holds(print, piece, shape)
-
-  // A panel that's found is really there, and is just that many cuts away.
-  claim if result is some(cuts) {
-    any inner: Piece {
-      is_within(inner, piece)
-        and matches(print, inner, shape)
-        and sides_to_cut(inner, piece) == cuts
-    }
-  }
-
-  // A panel that's in the piece is never overlooked, and none is fewer cuts away.
-  claim every inner: Piece {
-    if is_within(inner, piece) and matches(print, inner, shape) {
-      result is some(cuts) and cuts <= sides_to_cut(inner, piece)
-    }
-  }
-
-  match shape.grain {
-    :along => cuts_for(print, piece, shape.long, shape.short, shape.motif)
-    :across => cuts_for(print, piece, shape.short, shape.long, shape.motif)
-    :either => fewer(
-      cuts_for(print, piece, shape.long, shape.short, shape.motif),
-      cuts_for(print, piece, shape.short, shape.long, shape.motif),
-    )
-  }
-}
-
 // Some rectangle within the piece would do for such a panel.
 pub spec fn holds(print: [Spot], piece: Piece, shape: Shape) -> Bool {
   any inner: Piece { is_within(inner, piece) and matches(print, inner, shape) }
@@ -107,8 +78,23 @@ pub spec fn sides_to_cut(inner: Piece, outer: Piece) -> Int {
     + Int(inner.y + inner.height != outer.y + outer.height)
 }
 
+// A panel has four sides, and each takes at most one cut.
+pub type CutCount = Int where 0 <= it <= 4
+
 // Where a panel could lie in a piece, and how many cuts would free it from there.
 pub data Place { rect: Piece, cuts: CutCount }
+
+// Goes through the places in the piece that would do for such a panel, until one is accepted. Every
+// move that Ama considers comes here, so for speed it stops early, and makes no list.
+pub fn any_place(print: [Spot], piece: Piece, shape: Shape, accepts: fn(Piece) -> Bool) -> Bool {
+  claim result == any rect: Piece {
+    is_within(rect, piece) and matches(print, rect, shape) and accepts(rect)
+  }
+
+  (outline, turned) = shape.outlines()
+  any_place_lying(print, piece, outline, accepts)
+    or (turned is some(other) and any_place_lying(print, piece, other, accepts))
+}
 
 // Lists every place in the piece that would do for such a panel.
 pub fn places_in(print: [Spot], piece: Piece, shape: Shape) -> List<Place> {
@@ -119,126 +105,180 @@ pub fn places_in(print: [Spot], piece: Piece, shape: Shape) -> List<Place> {
         and place.cuts == sides_to_cut(place.rect, piece))
   }
 
-  Shape { long, short, grain, motif } = shape
-  match grain {
-    :along => places_for(print, piece, long, short, motif)
-    :either if long != short =>
-      places_for(print, piece, long, short, motif) + places_for(print, piece, short, long, motif)
-    :across | :either => places_for(print, piece, short, long, motif)
+  (outline, turned) = shape.outlines()
+  places = places_lying(print, piece, outline)
+  if turned is some(other) { places + places_lying(print, piece, other) } else { places }
+}
+
+// Returns the fewest cuts that would free such a panel from the piece, or none if it holds none.
+// Ama's search asks this at every position, so for speed it doesn't walk: it tries a plain panel in
+// just one corner.
+pub fn cuts_needed(print: [Spot], piece: Piece, shape: Shape) -> CutCount? {
+  claim (result is not none) == holds(print, piece, shape)
+
+  // A panel that's found is really there, and is just that many cuts away.
+  claim if result is some(cuts) {
+    any inner: Piece {
+      is_within(inner, piece)
+        and matches(print, inner, shape)
+        and sides_to_cut(inner, piece) == cuts
+    }
+  }
+
+  // A panel that's in the piece is never overlooked, and none is fewer cuts away.
+  claim every inner: Piece {
+    if is_within(inner, piece) and matches(print, inner, shape) {
+      result is some(cuts) and cuts <= sides_to_cut(inner, piece)
+    }
+  }
+
+  (outline, turned) = shape.outlines()
+  cuts = cuts_needed_lying(print, piece, outline)
+  if turned is some(other) { fewer(cuts, cuts_needed_lying(print, piece, other)) } else { cuts }
+}
+
+pub fn fewer(a: CutCount?, b: CutCount?) -> CutCount? {
+  if a is some(first) and b is some(second) { min(first, second) } else { a else b }
+}
+
+// A panel as it lies one given way.
+data Outline { width: Span, height: Span, motif: Motif? }
+
+// Returns the way that the grain lets such a panel lie, and a second if turning it gives one.
+fn Shape.outlines(self) -> (Outline, Outline?) {
+  along = Outline { width: @long, height: @short, motif: @motif }
+  across = Outline { width: @short, height: @long, motif: @motif }
+  match @grain {
+    :along => (along, none)
+    :across => (across, none)
+    :either => (along, if @long == @short { none } else { across })
   }
 }
 
-// Like `places_in`, for a panel that lies one given way.
-fn places_for(
+// The piece has just this width and height, and any motif is on its middle square.
+spec fn lies_as(print: [Spot], piece: Piece, outline: Outline) -> Bool {
+  piece.width == outline.width
+    and piece.height == outline.height
+    and (outline.motif is none or any spot in print {
+      outline.motif == spot.motif
+        and spot.x - outline.width / 2 == piece.x
+        and spot.y - outline.height / 2 == piece.y
+    })
+}
+
+// Like `any_place`, for a panel that lies one given way.
+fn any_place_lying(
   print: [Spot],
   piece: Piece,
-  width: Span,
-  height: Span,
-  motif: Motif?,
-) -> List<Place> {
-  claim every place: Place {
-    result.has(place)
-      == (is_within(place.rect, piece)
-        and lies_as(print, place.rect, width, height, motif)
-        and place.cuts == sides_to_cut(place.rect, piece))
+  outline: Outline,
+  accepts: fn(Piece) -> Bool,
+) -> Bool {
+  claim result == any rect: Piece {
+    is_within(rect, piece) and lies_as(print, rect, outline) and accepts(rect)
   }
 
+  Outline { width, height, motif } = outline
+  if width > piece.width or height > piece.height { return false }
   if motif is not none {
-    return print
-      .filter(spot => motif == spot.motif)
-      .filter_map(spot => place_at(piece, spot.x - width / 2, spot.y - height / 2, width, height))
+    return print.any(spot => outline.centered_on(spot, piece) is some(rect) and accepts(rect))
   }
 
-  var places = List<Place>()
   for x in piece.x..piece.x + piece.width - width + 1 {
-    invariant every place: Place {
-      places.has(place) == (is_plain_place(place, piece, width, height) and place.rect.x < x)
+    invariant every rect: Piece {
+      if is_within(rect, piece) and lies_as(print, rect, outline) and rect.x < x {
+        not accepts(rect)
+      }
     }
 
     for y in piece.y..piece.y + piece.height - height + 1 {
-      invariant every place: Place {
-        places.has(place)
-          == (is_plain_place(place, piece, width, height)
-            and (place.rect.x < x or (place.rect.x == x and place.rect.y < y)))
+      invariant every rect: Piece {
+        if is_within(rect, piece) and lies_as(print, rect, outline) and rect.x == x and rect.y < y {
+          not accepts(rect)
+        }
       }
 
-      places.push(place_at(piece, x, y, width, height) else panic("it's within the piece"))
+      if accepts(Piece { x, y, width, height }) { return true }
     }
   }
+
+  false
+}
+
+// Like `places_in`, for a panel that lies one given way.
+fn places_lying(print: [Spot], piece: Piece, outline: Outline) -> List<Place> {
+  claim every place: Place {
+    result.has(place)
+      == (is_within(place.rect, piece)
+        and lies_as(print, place.rect, outline)
+        and place.cuts == sides_to_cut(place.rect, piece))
+  }
+
+  var places = List<Place>()
+  _ = any_place_lying(print, piece, outline, rect => {
+    invariant every seen in places {
+      is_within(seen.rect, piece)
+        and lies_as(print, seen.rect, outline)
+        and seen.cuts == sides_to_cut(seen.rect, piece)
+    }
+
+    places.push(Place { rect, cuts: cuts_to_free(rect, piece) })
+    false  // Accepting none of them keeps the walk going.
+  })
 
   places
 }
 
-spec fn is_plain_place(place: Place, piece: Piece, width: Int, height: Int) -> Bool {
-  is_within(place.rect, piece)
-    and place.rect.width == width
-    and place.rect.height == height
-    and place.cuts == sides_to_cut(place.rect, piece)
-}
-
-// Returns none if the rectangle sticks out of the piece.
-fn place_at(piece: Piece, x: Int, y: Int, width: Span, height: Span) -> Place? {
-  cuts = try cuts_around(piece, x, y, width, height)
-  Place { rect: Piece { x, y, width, height }, cuts }
-}
-
 // Like `cuts_needed`, for a panel that lies one given way.
-fn cuts_for(print: [Spot], piece: Piece, width: Span, height: Span, motif: Motif?) -> CutCount? {
+fn cuts_needed_lying(print: [Spot], piece: Piece, outline: Outline) -> CutCount? {
   claim if result is some(cuts) {
     any inner: Piece {
       is_within(inner, piece)
-        and lies_as(print, inner, width, height, motif)
+        and lies_as(print, inner, outline)
         and sides_to_cut(inner, piece) == cuts
     }
   }
 
   claim every inner: Piece {
-    if is_within(inner, piece) and lies_as(print, inner, width, height, motif) {
+    if is_within(inner, piece) and lies_as(print, inner, outline) {
       result is some(cuts) and cuts <= sides_to_cut(inner, piece)
     }
   }
 
+  Outline { width, height, motif } = outline
   if width > piece.width or height > piece.height { return none }
 
   // A plain panel is cheapest in a corner.
-  if motif is none { return cuts_around(piece, piece.x, piece.y, width, height) }
+  if motif is none { return cuts_to_free(Piece { ..piece, width, height }, piece) }
 
   var fewest: CutCount? = none
   for spot in print {
-    if motif != spot.motif { continue }
-    cuts = cuts_around(piece, spot.x - width / 2, spot.y - height / 2, width, height)
-    fewest = fewer(fewest, cuts)
+    rect = outline.centered_on(spot, piece) else continue
+    fewest = fewer(fewest, cuts_to_free(rect, piece))
   }
 
   fewest
 }
 
-// The piece has just this width and height, and any motif is on its middle square.
-pub spec fn lies_as(print: [Spot], piece: Piece, width: Int, height: Int, motif: Motif?) -> Bool {
-  piece.width == width
-    and piece.height == height
-    and (motif is none or any spot in print {
-      motif == spot.motif and spot.x - width / 2 == piece.x and spot.y - height / 2 == piece.y
-    })
+// Centers the panel on a spot. Returns none if that's the wrong motif, or the panel would stick out
+// of the piece.
+fn Outline.centered_on(self, spot: Spot, piece: Piece) -> Piece? {
+  if @motif != spot.motif { return none }
+  (x, y) = (spot.x - @width / 2, spot.y - @height / 2)
+  is_inside = piece.x <= x <= piece.x + piece.width - @width
+    and piece.y <= y <= piece.y + piece.height - @height
+  if is_inside { Piece { x, y, width: @width, height: @height } } else { none }
 }
 
-// Counts the sides of a rectangle that aren't on the piece's edge. Returns none if it sticks out.
-fn cuts_around(piece: Piece, x: Int, y: Int, width: Span, height: Span) -> CutCount? {
-  claim (result is not none)
-    == (piece.x <= x <= piece.x + piece.width - width
-      and piece.y <= y <= piece.y + piece.height - height)
-  claim if result is some(cuts) { cuts == sides_to_cut(Piece { x, y, width, height }, piece) }
+// Counts the sides of a rectangle that are inside the piece, and not on its edge.
+fn cuts_to_free(rect: Piece, piece: Piece) -> CutCount {
+  claim if is_within(rect, piece) { result == sides_to_cut(rect, piece) }
 
   margins = [
-    x - piece.x,
-    y - piece.y,
-    piece.x + piece.width - x - width,
-    piece.y + piece.height - y - height,
+    rect.x - piece.x,
+    rect.y - piece.y,
+    piece.x + piece.width - rect.x - rect.width,
+    piece.y + piece.height - rect.y - rect.height,
   ]
 
-  if margins.any(margin => margin < 0) { none } else { margins.count(margin => margin > 0) }
-}
-
-pub fn fewer(a: CutCount?, b: CutCount?) -> CutCount? {
-  if a is some(first) and b is some(second) { min(first, second) } else { a else b }
+  margins.count(margin => margin > 0)
 }

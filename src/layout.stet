@@ -2,7 +2,7 @@
 part layout_proofs
 
 import ./cloth { Piece }
-import ./fitting { Motif, Shape, Span, Spot, holds, is_within, lies_as, matches }
+import ./fitting { Spot, holds, is_within, matches }
 import ./orders { Panel }
 
 // There's a way to lay out all of these panels on these pieces at once.
@@ -59,7 +59,7 @@ pub fn can_lay_out(print: [Spot], pieces: [Piece], panels: [Panel]) -> Bool {
   proof place_by_place(print, pieces, panels)
   match panels {
     [] => true
-    [first, ..] => any_place(
+    [first, ..] => can_place(
       print,
       pieces,
       first,
@@ -77,88 +77,19 @@ pub fn can_lay_out_beside(print: [Spot], pieces: [Piece], place: Piece, panels: 
   proof place_by_place_beside(print, pieces, place, panels)
   match panels {
     [] => true
-    [only] => any_place(print, pieces, only, a => are_apart(place, a))
-    [first, second, ..] => any_place(print, pieces, first, a => {
+    [only] => can_place(print, pieces, only, a => are_apart(place, a))
+    [first, second, ..] => can_place(print, pieces, first, a => {
       are_apart(place, a)
-        and any_place(print, pieces, second, b => are_apart(place, b) and are_apart(a, b))
+        and can_place(print, pieces, second, b => are_apart(place, b) and are_apart(a, b))
     })
   }
 }
 
-// Goes through the places that would do for the panel, until one of them is accepted.
-fn any_place(print: [Spot], pieces: [Piece], panel: Panel, accepts: fn(Piece) -> Bool) -> Bool {
+// Says whether the panel has a place, on any of these pieces, that's accepted.
+fn can_place(print: [Spot], pieces: [Piece], panel: Panel, accepts: fn(Piece) -> Bool) -> Bool {
   claim result == any place: Piece { is_place(print, pieces, panel, place) and accepts(place) }
 
-  Shape { long, short, grain, motif } = panel.shape
-  (grain != :across and any_place_lying(print, pieces, long, short, motif, accepts))
-    or (grain != :along and any_place_lying(print, pieces, short, long, motif, accepts))
-}
-
-// Like `any_place`, for a panel that lies one given way.
-fn any_place_lying(
-  print: [Spot],
-  pieces: [Piece],
-  width: Span,
-  height: Span,
-  motif: Motif?,
-  accepts: fn(Piece) -> Bool,
-) -> Bool {
-  claim result == any place: Piece {
-    lies_as(print, place, width, height, motif) and is_on(pieces, place) and accepts(place)
-  }
-
-  for at, piece in pieces {
-    invariant every place: Piece {
-      if lies_as(print, place, width, height, motif) and is_on(pieces[..at], place) {
-        not accepts(place)
-      }
-    }
-
-    last_x = piece.x + piece.width - width
-    last_y = piece.y + piece.height - height
-    if last_x < piece.x or last_y < piece.y { continue }
-
-    if motif is none {
-      for x in piece.x..last_x + 1 {
-        invariant every place: Piece {
-          if lies_as(print, place, width, height, motif)
-              and is_within(place, piece)
-              and place.x < x {
-            not accepts(place)
-          }
-        }
-
-        for y in piece.y..last_y + 1 {
-          invariant every place: Piece {
-            if lies_as(print, place, width, height, motif)
-                and is_within(place, piece)
-                and place.x == x
-                and place.y < y {
-              not accepts(place)
-            }
-          }
-
-          if accepts(Piece { x, y, width, height }) { return true }
-        }
-      }
-    } else {
-      for seen, spot in print {
-        invariant every place: Piece {
-          if lies_as(print[..seen], place, width, height, motif) and is_within(place, piece) {
-            not accepts(place)
-          }
-        }
-
-        (x, y) = (spot.x - width / 2, spot.y - height / 2)
-        is_inside = piece.x <= x <= last_x and piece.y <= y <= last_y
-        if motif == spot.motif and is_inside and accepts(Piece { x, y, width, height }) {
-          return true
-        }
-      }
-    }
-  }
-
-  false
+  pieces.any(piece => fitting.any_place(print, piece, panel.shape, accepts))
 }
 
 pub fn are_apart(a: Piece, b: Piece) -> Bool {
