@@ -24,9 +24,9 @@ table stamp(tailor: Tailor) -> Str {
 }
 
 // What lies on a square. Scraps are drawn as one heap, with no lines between them.
-type Place = offcut(Size) | panel(Size) | scrap | outside
+type Cover = offcut(Size) | panel(Size) | scrap | outside
 
-fn place_at(bolt: Bolt, x: Int, y: Int) -> Place {
+fn cover_at(bolt: Bolt, x: Int, y: Int) -> Cover {
   if bolt.offcuts.find_where(piece => piece.covers(x, y)) is some(at) { return :offcut(at) }
   if bolt.panels.find_where(taken => taken.piece.covers(x, y)) is some(at) { return :panel(at) }
   if cloth.whole_bolt().covers(x, y) { :scrap } else { :outside }
@@ -38,10 +38,10 @@ pub fn draw(bolt: Bolt, print: [Spot]) -> List<Text> {
   for y in 0..=bolt_height {
     var edges = "", squares = ""
     for x in 0..=bolt_width {
-      here = place_at(bolt, x, y)
-      above = place_at(bolt, x, y - 1)
-      left = place_at(bolt, x - 1, y)
-      above_left = place_at(bolt, x - 1, y - 1)
+      here = cover_at(bolt, x, y)
+      above = cover_at(bolt, x, y - 1)
+      left = cover_at(bolt, x - 1, y)
+      above_left = cover_at(bolt, x - 1, y - 1)
 
       corner = junction(above_left != above, left != here, above_left != left, above != here)
       edges.add(corner else filling(here))
@@ -57,12 +57,12 @@ pub fn draw(bolt: Bolt, print: [Spot]) -> List<Text> {
   lines
 }
 
-fn filling(place: Place) -> Str {
-  if place is :scrap { "░" } else { " " }
+fn filling(cover: Cover) -> Str {
+  if cover is :scrap { "░" } else { " " }
 }
 
-fn square(bolt: Bolt, print: [Spot], place: Place, x: Int, y: Int) -> Text {
-  match place {
+fn square(bolt: Bolt, print: [Spot], cover: Cover, x: Int, y: Int) -> Text {
+  match cover {
     :offcut(at) => {
       spot = print.first_where(spot => spot.x == x and spot.y == y)
       mark = if spot is some(printed) { symbol(printed.motif) } else { "·" }
@@ -73,7 +73,7 @@ fn square(bolt: Bolt, print: [Spot], place: Place, x: Int, y: Int) -> Text {
       taken = bolt.panels[at]
       if is_corner(taken.piece, x, y) { stamp(taken.need.tailor) } else { "   " }
     }
-    :scrap | :outside => filling(place).repeat(3)
+    :scrap | :outside => filling(cover).repeat(3)
   }
 }
 
