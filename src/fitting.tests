@@ -1,3 +1,5 @@
+import ./helpers { corner }
+
 const print = [
   Spot { x: 1, y: 1, motif: :mango },
   Spot { x: 4, y: 1, motif: :star },
@@ -6,8 +8,6 @@ const print = [
 ]
 
 const cushion = Shape { long: 3, short: 3, motif: :mango }
-
-fn corner(width: cloth.Width, height: cloth.Height) -> Piece { Piece { x: 0, y: 0, width, height } }
 
 test "the size has to be exact" {
   shape = Shape { long: 4, short: 2 }

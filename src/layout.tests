@@ -1,10 +1,8 @@
-import ./cloth { Height, Width }
+import ./helpers { corner }
 import ./orders { Garment }
 
 // There's one mango, in the fourth column of the second row.
 const print = [Spot { x: 3, y: 1, motif: :mango }]
-
-fn corner(width: Width, height: Height) -> Piece { Piece { x: 0, y: 0, width, height } }
 
 fn gives(pieces: [Piece], garment: Garment) -> Bool { can_lay_out(print, pieces, garment.panels()) }
 

@@ -1,13 +1,5 @@
 import random
-import ./cloth { Cut, Side }
-import ./helpers { duel, snip }
-
-fn told(edit state: Game, at: Int, side: Side, depth: Int) -> Text {
-  before = copy state
-  move = state.moves_for(at, Cut { side, depth })[0]
-  state.play(move)
-  turn(before, move, state).join("\n")
-}
+import ./helpers { cut_move, duel, play_and_tell, played, snip }
 
 test "the books show what's taken, lacking, within one cut and lost" {
   var state = duel([:headwrap, :shirt, :cap], [:trousers, :dress])
@@ -41,14 +33,15 @@ test "each offcut is valued for both books" {
 
 test "a duel is told turn by turn" {
   var state = duel([:cap], [:waistcoat, :headwrap])
-  expect told(edit state, 0, :left, 5) == "You cut 5 off the left of the 18x9."
-  expect told(edit state, 1, :top, 2) == """
+  expect play_and_tell(edit state, cut_move(state, 0, :left, 5))
+    == ["You cut 5 off the left of the 18x9."]
+  expect play_and_tell(edit state, cut_move(state, 1, :top, 2)).join("\n") == """
     Ama cuts 2 off the top of the 5x9.
     Ama takes the 5x2 as the cloth of the headwrap.
       Your cap order is lost: not enough cloth is left for it.
       Ama's headwrap order is finished, and earns 5!
     """
-  expect told(edit state, 1, :left, 1) == """
+  expect play_and_tell(edit state, cut_move(state, 1, :left, 1)).join("\n") == """
     You cut 1 off the left of the 5x7.
       To the scrap basket: 1x7.
     """
@@ -70,11 +63,6 @@ test "the verdict names the winner and accounts for the cloth" {
   snip(edit lost, 0, :left, 3)
   snip(edit lost, 0, :top, 3)
   expect verdict(lost)[1] == "Ama wins, 26 to 0."
-}
-
-fn played(take state: Game, move: Move) -> Game {
-  state.play(move) catch _ { panic("the game refused a move that it had listed") }
-  state
 }
 
 // Random duels never crowd the table, so here both tailors leave as many offcuts as they can.

@@ -1,4 +1,4 @@
-import ./helpers { duel, snip }
+import ./helpers { duel, played, snip }
 import ./orders { Order }
 
 fn reply(edit state: Game, skill: Skill) {
@@ -30,9 +30,7 @@ fn plain_lead(state: Game, turns: Int) -> Int {
 }
 
 fn plain_worth(state: Game, move: Move, turns: Int) -> Int {
-  var next = copy state
-  next.play(move) catch _ { panic("refused") }
-  -plain_lead(next, turns - 1)
+  -plain_lead(played(state, move), turns - 1)
 }
 
 test "with no win at hand, the search finds as good a move as trying everything does" {
@@ -90,8 +88,7 @@ test "spoils a skirt by leaving room for just one of its panels" {
 
 // Returns the lead of the tailor who makes this move, or 0 if the duel goes on after it.
 fn final_lead(state: Game, move: Move) -> Int {
-  var end = copy state
-  end.play(move) catch _ { panic("refused") }
+  end = played(state, move)
   if not end.wanted.is_empty() { return 0 }
   mine = end.earned(:player) - end.earned(:rival)
   if state.turn is :player { mine } else { -mine }

@@ -1,6 +1,6 @@
 import ./bolt { Taken }
 import ./cloth { Piece, Side }
-import ./helpers { duel, random_move, snip }
+import ./helpers { duel, play_and_tell, random_move, snip }
 
 // The player is on turn, and B is a 5x9 whose top would do for a headwrap or a trouser leg.
 fn with_a_strip() -> Session {
@@ -325,13 +325,6 @@ test "doing as a hint says gets me the very piece that Ama would take" (seed: In
   }
 }
 
-// Plays a move on a game of the test's own, and returns its report.
-fn follow(edit state: Game, move: Move) -> List<Text> {
-  before = copy state
-  state.play(move)
-  report.turn(before, move, state)
-}
-
 // Types a move, and then its number if a list comes up. Returns the last answer.
 fn type_move(edit sitting: Session, move: Move) -> List<Text> {
   offcut = sitting.state.bolt.offcuts[move.at]
@@ -357,7 +350,7 @@ test "each round shows the new table, both turns, and then the prompt or the ver
   loop {
     if state.turn is :rival and not state.is_over() {
       reply = rival.choose(state, skill, edit her_rng)
-      told += follow(edit state, reply)
+      told += play_and_tell(edit state, reply)
     }
 
     var expected: List<Text> = [""]
@@ -369,7 +362,7 @@ test "each round shows the new table, both turns, and then the prompt or the ver
 
     move = random_move(state, edit my_rng)
     answer = type_move(edit sitting, move)
-    told = follow(edit state, move)
+    told = play_and_tell(edit state, move)
   }
 
   expect sitting.is_finished()
