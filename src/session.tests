@@ -101,19 +101,12 @@ test "a piece that suits two garments waits for my choice" {
   expect sitting.state.earned(:player) == 0 and sitting.state.turn == :player
 }
 
-// Starts a duel against the apprentice, and makes the first cut.
-fn opened(seed: Int, first_cut: Str) -> Session {
-  var sitting = start(seed, :apprentice, :player).0
-  _ = sitting.respond(first_cut)
-  sitting
-}
-
 fn choices_after(edit sitting: Session, cut: Str) -> List<Text> {
   sitting.respond(cut)[0].lines()[1..].map(line => "{line}")
 }
 
 test "the choices name their halves, starting with the side that I typed" {
-  var sitting = opened(21, "cut A top 3")
+  var sitting = after_typing(21, "cut A top 3").sitting
   expect choices_after(edit sitting, "cut C top 3") == [
     "  1. the top 3x3 as the back of the waistcoat",
     "  2. the bottom 3x3 as the back of the waistcoat",
@@ -123,13 +116,13 @@ test "the choices name their halves, starting with the side that I typed" {
     "  2. the top 3x3 as the back of the waistcoat",
   ]
 
-  sitting = opened(30, "cut A left 6")
+  sitting = after_typing(30, "cut A left 6").sitting
   expect choices_after(edit sitting, "cut C right 3") == [
     "  1. the right 3x3 as the back of the waistcoat",
     "  2. the left 3x3 as the back of the waistcoat",
   ]
 
-  sitting = opened(17, "cut A top 3")
+  sitting = after_typing(17, "cut A top 3").sitting
   expect choices_after(edit sitting, "cut C top 3") == [
     "  1. the top 4x3 as the body of the blouse",
     "  2. the top 4x3 as the body of the shirt",
@@ -144,14 +137,14 @@ test "Ama gets the half that I leave, and the reports name neither" {
     ("cut C bottom 3", "Ama takes the 3x3 as the crown of the cap."),
   )
 
-  var sitting = opened(21, "cut A top 3")
+  var sitting = after_typing(21, "cut A top 3").sitting
   _ = sitting.respond(cut)
   told = sitting.respond("2")
   expect told.has("You take the 3x3 as the back of the waistcoat.") and told.has(reply)
 }
 
 test "a hint to halve an offcut says which half to take" {
-  var sitting = opened(1, "cut A left 3")
+  var sitting = after_typing(1, "cut A left 3").sitting
   expect sitting.respond("hint")
     == ["Hint: cut B top 3, to get the bottom 3x3 as the crown of the cap."]
   expect choices_after(edit sitting, "cut B top 3") == [
@@ -162,7 +155,7 @@ test "a hint to halve an offcut says which half to take" {
 }
 
 test "parts of different sizes are named by size alone" {
-  var sitting = opened(1, "cut A left 6")
+  var sitting = after_typing(1, "cut A left 6").sitting
   expect choices_after(edit sitting, "cut C top 4")
     == ["  1. the 2x4 as the body of the dress", "  2. the 2x5 as the cloth of the headwrap"]
 }
@@ -412,15 +405,39 @@ test "a cut that lacks its offcut or its side gets an example of a whole one" {
   expect sitting.respond(each("cut left 3", "cut b 3", "take top 2")) == [Mistake.nonsense.answer]
 }
 
-// Starts a duel against the apprentice, and returns it with the answer to the last of these lines.
-fn after_typing(seed: Int, lines: Str) -> (Session, List<Text>) {
-  var (sitting, answer) = start(seed, :apprentice, :player)
-  for line in lines.split(',') { answer = sitting.respond(line) }
-  (sitting, answer)
+// A duel that's under way, with the answer to the last line typed, and to all of them.
+data Replay { sitting: Session, answer: List<Text>, all_answers: List<Text> }
+
+// Starts a duel, and types these lines. Commas or line breaks part them.
+fn after_typing(
+  seed: Int,
+  lines: Str,
+  skill: Skill = :apprentice,
+  first: Tailor = :player,
+) -> Replay {
+  var replay = Replay { sitting: start(seed, skill, first).0, answer: [], all_answers: [] }
+  for line in lines.split_in(ascii_set(",\n")) {
+    replay.answer = replay.sitting.respond(line)
+    replay.all_answers += replay.answer
+  }
+
+  replay
+}
+
+// Returns the order books that an answer shows: their heading, and a row for each of the five fees.
+fn books(answer: [Text]) -> Text {
+  heading = answer.find_where(line => line.starts_with("Your orders")) else panic("no books")
+  answer[heading..heading + 6].join("\n")
+}
+
+// Returns what an answer says below the table.
+fn news(answer: [Text]) -> Text {
+  gap = answer.find_last_where(line => line.is_empty()) else panic("no table")
+  answer[gap + 1..].join("\n")
 }
 
 test "my trousers are lost when the only cloth for them would give just one leg" {
-  var (sitting, answer) = after_typing(21, "a l 8,b l 4,a r 4,a l 3")
+  var Replay { sitting, answer, .. } = after_typing(21, "a l 8,b l 4,a r 4,a l 3")
   expect answer.last_items(5).join("\n") == """
     You cut 3 off the left of the 6x6.
       Your trousers order is lost: not enough cloth is left for it.
@@ -435,22 +452,17 @@ test "my trousers are lost when the only cloth for them would give just one leg"
   expect not values.any(line => line.contains("trousers"))
 }
 
-// Returns the order books that the last of these lines brings up, and all that follows the table.
-fn books_and_news(seed: Int, lines: Str) -> Text {
-  answer = after_typing(seed, lines).1
-  books = answer.find_where(line => line.starts_with("Your orders")) else panic("no books")
-  gap = answer.find_last_where(line => line.is_empty()) else panic("no news")
-  [answer[books..books + 6].join("\n"), answer[gap + 1..].join("\n")].join("\n")
-}
-
 test "one round can lose orders from both books, on either tailor's cut" {
-  expect books_and_news(297, "a l 2,a t 2,d r 6,a t 2") == """
+  answer = after_typing(297, "a l 2,a t 2,d r 6,a t 2").answer
+  expect books(answer) == """
     Your orders: 0 earned                 Ama's orders: 0 earned
       5 sash       6x2:A                    5 apron      4x2:A
      12 blouse     lost                    12 skirt      lost
      15 dress      4x2:A  3x1@             15 kaftan     ✓  3x1*
      19 shirt      lost                    19 waistcoat  ✓  4x2↔:A  4x2↔:A
      26 bib        lost                    26 cap        3x3@:E
+    """
+  expect news(answer) == """
     You cut 2 off the top of the 16x4.
       Ama's skirt order is lost: not enough cloth is left for it.
     Ama cuts 1 off the top of the 10x3.
@@ -463,13 +475,16 @@ test "one round can lose orders from both books, on either tailor's cut" {
 }
 
 test "a 3x6 has the squares for my skirt, but can't give both of its panels" {
-  expect books_and_news(253, "a l 3,b b 3,a b 2") == """
+  answer = after_typing(253, "a l 3,b b 3,a b 2").answer
+  expect books(answer) == """
     Your orders: 0 earned                 Ama's orders: 0 earned
       5 apron      4x2:A                    5 sash       6x2:A
      12 skirt      lost                    12 trousers   5x2↔:A  5x2↔:A
      15 dress      4x2:A  3x1@             15 kaftan     5x2:A  3x1*:C
      19 waistcoat  ✓  4x2↔:A  4x2↔:A       19 shirt      ✓  2x3↕:C  2x3↕:C
      26 bib        3x3*                    26 cap        3x3@:C
+    """
+  expect news(answer) == """
     You cut 2 off the bottom of the 15x6.
     Ama cuts 2 off the top of the 15x4.
       Your skirt order is lost: not enough cloth is left for it.
@@ -478,13 +493,16 @@ test "a 3x6 has the squares for my skirt, but can't give both of its panels" {
 }
 
 test "Ama's cut loses two of my orders as it finishes one of hers" {
-  expect books_and_news(124, "a r 7,a l 5,b l 3,a l 3") == """
+  answer = after_typing(124, "a r 7,a l 5,b l 3,a l 3").answer
+  expect books(answer) == """
     Your orders: 0 earned                 Ama's orders: 5 earned
       5 apron      4x2:B                    5 sash       ✓ sewn
      12 trousers   lost                    12 skirt      2x4↕:B  2x4↕:B
      15 dress      4x2:B  3x1@             15 kaftan     5x2:B  3x1*
      19 waistcoat  lost                    19 shirt      ✓  2x3↕:B  2x3↕:B
      26 cap        3x3@                    26 bib        3x3*:C
+    """
+  expect news(answer) == """
     You cut 3 off the left of the 6x6.
     Ama cuts 2 off the left of the 5x6.
     Ama takes the 2x6 as the band of the sash.
@@ -496,13 +514,16 @@ test "Ama's cut loses two of my orders as it finishes one of hers" {
 }
 
 test "a 4x4 keeps Ama's skirt open, as an exact fit" {
-  expect books_and_news(714, "a t 4,a t 2") == """
+  answer = after_typing(714, "a t 4,a t 2").answer
+  expect books(answer) == """
     Your orders: 0 earned                 Ama's orders: 0 earned
       5 headwrap   5x2:D                    5 sash       6x2:D
      12 blouse     4x3:A  3x2↔:D           12 skirt      2x4↕:C  2x4↕:C
      15 dress      4x2:C  3x1@             15 kaftan     5x2:D  3x1*:A
      19 shirt      4x3:A  2x3↕:A  2x3↕:A   19 waistcoat  3x3:A  4x2↔:C  4x2↔:C
      26 cap        3x3@                    26 bib        3x3*:B
+    """
+  expect news(answer) == """
     You cut 2 off the top of the 18x5.
     Ama cuts 1 off the bottom of the 14x4.
     Your cut?
@@ -510,13 +531,16 @@ test "a 4x4 keeps Ama's skirt open, as an exact fit" {
 }
 
 test "a 5x4 keeps my trousers open, though other orders want the same cloth" {
-  expect books_and_news(447, "a l 8,b b 4,a r 4,b r 3,a l 3,b l 3") == """
+  answer = after_typing(447, "a l 8,b b 4,a r 4,b r 3,a l 3,b l 3").answer
+  expect books(answer) == """
     Your orders: 0 earned                 Ama's orders: 26 earned
       5 sash       6x2:C                    5 headwrap   5x2:A
      12 trousers   5x2↔:B  5x2↔:B          12 blouse     ✓  3x2↔:A
      15 dress      4x2:B  3x1@             15 kaftan     ✓  3x1*:E
      19 waistcoat  3x3:A  4x2↔:C  4x2↔:C   19 shirt      ✓  2x3↕:E  2x3↕:E
      26 bib        3x3*                    26 cap        ✓ sewn
+    """
+  expect news(answer) == """
     You cut 3 off the left of the 8x4.
     Ama cuts 2 off the left of the 5x5.
     Ama takes the 2x5 as the body of the kaftan.
@@ -526,13 +550,16 @@ test "a 5x4 keeps my trousers open, though other orders want the same cloth" {
 
 test "an order is lost once its body and its collar both need the same cloth" {
   typed = "a l 9,c r 3,a r 3,a t 1,b l 4,a l 3,f l 1,c r 1,b t 3,a t 4,b l 2,c l 1"
-  expect books_and_news(218, typed) == """
+  answer = after_typing(218, typed).answer
+  expect books(answer) == """
     Your orders: 5 earned                 Ama's orders: 46 earned
       5 headwrap   ✓ sewn                   5 apron      ✓ sewn
      12 skirt      lost                    12 trousers   lost
      15 dress      lost                    15 kaftan     ✓ sewn
      19 waistcoat  lost                    19 shirt      ✓  ✓  2x3↕:B
      26 bib        lost                    26 cap        ✓ sewn
+    """
+  expect news(answer) == """
     You cut 1 off the left of the 2x3.
       To the scrap basket: 1x3, 1x3.
     Ama cuts 1 off the right of the 3x3.
@@ -545,13 +572,16 @@ test "an order is lost once its body and its collar both need the same cloth" {
 
 test "the duel ends in the turn that loses the last open order" {
   typed = "a l 7,c b 4,b b 1,a l 4,a t 2,c l 1,a r 1,d t 3,a t 2,a b 2,b t 1"
-  expect books_and_news(49, typed) == """
+  answer = after_typing(49, typed).answer
+  expect books(answer) == """
     Your orders: 20 earned                Ama's orders: 65 earned
       5 sash       ✓ sewn                   5 apron      ✓ sewn
      12 trousers   lost                    12 skirt      lost
      15 dress      ✓ sewn                  15 kaftan     ✓ sewn
      19 shirt      lost                    19 waistcoat  ✓ sewn
      26 bib        lost                    26 cap        ✓ sewn
+    """
+  expect news(answer) == """
     You cut 1 off the top of the 3x4.
       Ama's skirt order is lost: not enough cloth is left for it.
       To the scrap basket: 3x1.
@@ -565,15 +595,12 @@ test "the duel ends in the turn that loses the last open order" {
     """
 }
 
-// Starts a duel against the apprentice, and returns the answer to the last of these lines.
-fn answer_to(seed: Int, lines: Str) -> Text { after_typing(seed, lines).1.join("\n") }
-
 test "cuts says so when no move would give me a panel" {
-  expect answer_to(85, "cuts") == "No move would give you a panel now."
+  expect after_typing(85, "cuts").answer == ["No move would give you a panel now."]
 }
 
 test "cuts names each cut from its panel's side, with the highest fee first" {
-  expect answer_to(85, "a l 4,b t 2,a l 3,cuts") == """
+  expect after_typing(85, "a l 4,b t 2,a l 3,cuts").answer.join("\n") == """
     take C, to get the 3x3 as the back of the waistcoat.
     cut D top 3, to get the top 3x3 as the back of the waistcoat.
     cut D bottom 3, to get the bottom 3x3 as the back of the waistcoat.
@@ -584,7 +611,8 @@ test "cuts names each cut from its panel's side, with the highest fee first" {
 }
 
 test "cuts gives twin panels one line, and is the same while a list is waiting" {
-  expect answer_to(144, each("a l 8,b b 3,cuts", "a l 8,b b 3,d r 2,cuts")) == """
+  typed = each("a l 8,b b 3,cuts", "a l 8,b b 3,d r 2,cuts")
+  expect after_typing(144, typed).answer.join("\n") == """
     take D, to get the 4x3 as the body of the shirt.
     cut D left 2, to get the left 2x3 as the left sleeve of the shirt.
     cut D right 2, to get the right 2x3 as the left sleeve of the shirt.
@@ -616,7 +644,7 @@ test "doing as any line of cuts says gets me the piece that it names" (seed: Int
 }
 
 test "try tells the parts, the orders that would be lost, and what Ama could take" {
-  expect answer_to(21, "a l 8,b l 4,a r 4,try A left 3") == """
+  expect after_typing(21, "a l 8,b l 4,a r 4,try A left 3").answer.join("\n") == """
     That cuts the 6x6 into 3x6 and 3x6.
     You would take nothing.
       Your trousers order would be lost.
@@ -626,17 +654,19 @@ test "try tells the parts, the orders that would be lost, and what Ama could tak
 }
 
 test "try leaves out a list of Ama's chances that's empty" {
-  expect answer_to(21, "try cut A left 8") == """
+  expect after_typing(21, "try cut A left 8").answer.join("\n") == """
     That cuts the 18x9 into 8x9 and 10x9.
     You would take nothing.
       Ama could then take nothing.
     """
-  expect answer_to(21, "a l 8,b l 4,a r 4,try C left 3") == """
+  expect after_typing(21, "a l 8,b l 4,a r 4,try C left 3").answer.join("\n") == """
     That cuts the 5x3 into 3x3 and 2x3.
     You would take the 3x3 as the back of the waistcoat.
       Ama could then take a panel for: shirt, blouse.
     """
-  expect answer_to(1, "a t 2,c r 3,2,a t 1,a b 1,c b 1,a l 3,try B right 3") == """
+
+  typed = "a t 2,c r 3,2,a t 1,a b 1,c b 1,a l 3,try B right 3"
+  expect after_typing(1, typed).answer.join("\n") == """
     That cuts the 18x1 into 3x1 and 15x1.
     You would take nothing.
       Ama could then finish: kaftan.
@@ -644,14 +674,14 @@ test "try leaves out a list of Ama's chances that's empty" {
 }
 
 test "trying a pick-up tells of no cut" {
-  expect answer_to(85, "a l 4,b t 2,a l 3,try take C") == """
+  expect after_typing(85, "a l 4,b t 2,a l 3,try take C").answer.join("\n") == """
     You would take the 3x3 as the back of the waistcoat.
       Ama could then take nothing.
     """
 }
 
 test "try tells of each choice that a cut leaves" {
-  expect answer_to(1, "a t 2,try C right 3") == """
+  expect after_typing(1, "a t 2,try C right 3").answer.join("\n") == """
     That cuts the 18x3 into 3x3 and 15x3.
     You would take the 3x3 as the back of the waistcoat.
       Ama could then finish: bib, apron.
@@ -664,7 +694,7 @@ test "try tells of each choice that a cut leaves" {
 }
 
 test "while a list is waiting, I can try one of its choices or another cut" {
-  var (sitting, list) = after_typing(144, "a l 8,b b 3,d r 2")
+  var Replay { sitting, answer: list, .. } = after_typing(144, "a l 8,b b 3,d r 2")
   expect sitting.respond("try 2").join("\n") == """
     That cuts the 4x3 into 2x3 and 2x3.
     You would take the left 2x3 as the left sleeve of the shirt.
@@ -682,7 +712,7 @@ test "while a list is waiting, I can try one of its choices or another cut" {
 }
 
 test "try gives the score of a move that would end the duel" {
-  expect answer_to(38, "a t 2,c b 3,a t 2,a t 2,a t 1,try B bottom 1") == """
+  expect after_typing(38, "a t 2,c b 3,a t 2,a t 2,a t 1,try B bottom 1").answer.join("\n") == """
     That cuts the 3x4 into 3x1 and 3x3.
     You would take nothing.
       Ama's apron order would be lost.
@@ -692,7 +722,7 @@ test "try gives the score of a move that would end the duel" {
 }
 
 test "undo shows the table as it was, and an order that was lost is open again" {
-  var (sitting, shown) = after_typing(21, "a l 8,b l 4,a r 4")
+  var Replay { sitting, answer: shown, .. } = after_typing(21, "a l 8,b l 4,a r 4")
   before = copy sitting
   table = shown[..=shown.find_last_where(line => line.is_empty()) else panic("no news")]
   expect sitting.respond("a l 3").any(line => line.starts_with(" 12 trousers   lost"))
@@ -703,7 +733,7 @@ test "undo shows the table as it was, and an order that was lost is open again" 
 }
 
 test "cuts is about the table that undo brought back" {
-  expect answer_to(714, "a t 4,try A top 2,a t 2,undo,cuts") == """
+  expect after_typing(714, "a t 4,try A top 2,a t 2,undo,cuts").answer.join("\n") == """
     cut B left 3, to get the 3x4 as the body of the shirt.
     cut B right 3, to get the 3x4 as the body of the shirt.
     cut C left 3, to get the 3x4 as the body of the shirt.
@@ -744,7 +774,7 @@ test "I can undo as far as Ama's opening cut, and get the same hint and replies 
 }
 
 test "while a list is waiting, undo only drops it" {
-  var sitting = opened(1, "cut A top 2")
+  var sitting = after_typing(1, "cut A top 2").sitting
   before = copy sitting
   list = sitting.respond("cut C right 3")
   expect sitting.respond("undo") == ["You put that cut aside.", "Your cut?"]
@@ -753,11 +783,11 @@ test "while a list is waiting, undo only drops it" {
 }
 
 test "taking back a choice doesn't bring back its list" {
-  expect answer_to(1, "a t 2,c r 3,2,undo,2") == "There's no choice 2.\nYour cut?"
+  expect after_typing(1, "a t 2,c r 3,2,undo,2").answer == ["There's no choice 2.", "Your cut?"]
 }
 
 test "the help lists the commands" {
-  expect answer_to(21, "help").ends_with("""
+  expect after_typing(21, "help").answer.join("\n").ends_with("""
       cut A left 3   cut a strip 3 deep off offcut A's left, right, top or bottom
       cut B 6x2      cut a piece 6 wide and 2 high from offcut B's top left corner
       take B         pick up an offcut that fits as it lies, in place of a cut
@@ -773,14 +803,14 @@ test "the help lists the commands" {
 
 test "the verdict counts the moves that I took back, and not the lists that I dropped" {
   typed = "undo,a t 2,c r 3,undo,2,c r 3,2,undo,2,c r 3,2,a t 1,a b 1,c b 1,a l 3,b r 3"
-  expect after_typing(1, typed).1.last_items(3) == [
+  expect after_typing(1, typed).answer.last_items(3) == [
     "The table is bare. Of 162 squares, 42 became panels and 120 scraps.",
     "You took back 1 move.",
     "Ama wins, 46 to 26.",
   ]
 
-  expect after_typing(38, "a t 2,c b 3,a t 2,a t 2,undo,undo,a t 2,a t 2,a t 1,b b 1").1
-      .last_items(2)
+  twice = "a t 2,c b 3,a t 2,a t 2,undo,undo,a t 2,a t 2,a t 1,b b 1"
+  expect after_typing(38, twice).answer.last_items(2)
     == ["You took back 2 moves.", "It's a draw, at 0 each."]
 }
 
@@ -827,16 +857,8 @@ test "a duel runs as if I'd typed only the moves that stand" (seed: Int, first: 
   expect is_same(sitting, Session { ..straight, moves_taken_back: undone })
 }
 
-// Returns what the last of these lines says below the table.
-fn news_after(seed: Int, lines: Str) -> Text { news(after_typing(seed, lines).1) }
-
-fn news(answer: [Text]) -> Text {
-  gap = answer.find_last_where(line => line.is_empty()) else panic("no table")
-  answer[gap + 1..].join("\n")
-}
-
 test "a cut by size is reported as a cut from the top or the left" {
-  expect news_after(7, "cut A 6x9,cut B 6x2") == """
+  expect news(after_typing(7, "cut A 6x9,cut B 6x2").answer) == """
     You cut 2 off the top of the 6x6.
     You take the 6x2 as the band of the sash.
       Your sash order is finished, and earns 5!
@@ -844,7 +866,9 @@ test "a cut by size is reported as a cut from the top or the left" {
     Ama takes the 2x3 as the left sleeve of the shirt.
     Your cut?
     """
-  expect news_after(7, "a 6x9,b 6x6,b 6x,b 6 x 2,cut b 6x2x1,b -6x2,cut 6x2,c 3x3@,b 2x6") == """
+
+  typed = "a 6x9,b 6x6,b 6x,b 6 x 2,cut b 6x2x1,b -6x2,cut 6x2,c 3x3@,b 2x6"
+  expect news(after_typing(7, typed).answer) == """
     You cut 2 off the left of the 6x6.
     You take the 2x6 as the band of the sash.
       Your sash order is finished, and earns 5!
@@ -855,7 +879,7 @@ test "a cut by size is reported as a cut from the top or the left" {
 }
 
 test "the size that I cut needn't fit an order" {
-  expect news_after(12, "A 18X4") == """
+  expect news(after_typing(12, "A 18X4").answer) == """
     You cut 4 off the top of the 18x9.
     Ama cuts 2 off the top of the 18x4.
     Your cut?
@@ -863,7 +887,7 @@ test "the size that I cut needn't fit an order" {
 }
 
 test "the piece that I named is the first choice, and the list waits through refused sizes" {
-  var (sitting, list) = after_typing(7, "a 6x9,c 3x3")
+  var Replay { sitting, answer: list, .. } = after_typing(7, "a 6x9,c 3x3")
   expect offers(sitting)
     == ["the left 3x3 as the back of the waistcoat", "the right 3x3 as the back of the waistcoat"]
   expect sitting.respond("b 7x6") == ["B is 6x6, so it can't be cut to 7x6."]
@@ -880,7 +904,7 @@ test "the piece that I named is the first choice, and the list waits through ref
 }
 
 test "I can try a cut by size, and take one back" {
-  var sitting = opened(7, "a 6x9")
+  var sitting = after_typing(7, "a 6x9").sitting
   expect sitting.respond("try b 6x3").join("\n") == """
     That cuts the 6x6 into 6x3 and 6x3.
     You would take nothing.
@@ -910,9 +934,7 @@ test "a whole duel can be played by size, with an offcut's own size to pick it u
     cut B 2x4,1,cut B 2x5,cut B 14x2,cut C 4x2,cut B 4x2,cut B 5x2,1,cut B 5x2,cut C 1x5,cut A 6x2
     cut C 1x3,cut A 1x5,cut C 1x2
     """
-  var sitting = start(28, :journeyman, :rival).0, told = List<Text>()
-  for line in typed.split_in(ascii_set(",\n")) { told += sitting.respond(line) }
-
+  told = after_typing(28, typed, :journeyman, :rival).all_answers
   expect told.filter(line => line.starts_with("You ")).join("\n") == """
     You cut 4 off the top of the 2x9.
     You take the 2x4 as the body of the dress.
@@ -965,7 +987,7 @@ test "every size is refused at no cost, or goes just as the same move by side do
 
 test "Ama picks up the panel that wins her the duel" {
   typed = "a l 2,b t 5,1,a l 2,d l 3,d l 5,b l 8,d l 2,d t 1,a l 10,c l 2,a l 2"
-  expect after_typing(44, typed).1.last_items(7).join("\n") == """
+  expect after_typing(44, typed).answer.last_items(7).join("\n") == """
     Ama takes the 4x2 as the right front of the waistcoat.
       Ama's apron order is lost: not enough cloth is left for it.
       Your dress order is lost: not enough cloth is left for it.
@@ -977,12 +999,8 @@ test "Ama picks up the panel that wins her the duel" {
 }
 
 test "the journeyman takes a win too, though it costs her a richer order" {
-  var (sitting, answer) = start(27, :journeyman, :player)
-  for line in "a b 3,b r 3,2,c r 1,c t 1,c l 5,c l 4,1,b r 3,a t 1,b t 1".split(',') {
-    answer = sitting.respond(line)
-  }
-
-  expect news(answer) == """
+  typed = "a b 3,b r 3,2,c r 1,c t 1,c l 5,c l 4,1,b r 3,a t 1,b t 1"
+  expect news(after_typing(27, typed, :journeyman).answer) == """
     You cut 1 off the top of the 5x3.
       To the scrap basket: 5x1.
     Ama takes the 5x2 as the cloth of the headwrap.
@@ -996,18 +1014,18 @@ test "the journeyman takes a win too, though it costs her a richer order" {
 }
 
 test "a hint gives the cut that wins me the duel, though it takes nothing" {
-  var sitting = after_typing(374, "a r 2,b t 4,3,a b 3,c r 2,c l 4,c l 2,2,b t 1,c l 1").0
+  var sitting = after_typing(374, "a r 2,b t 4,3,a b 3,c r 2,c l 4,c l 2,2,b t 1,c l 1").sitting
   expect sitting.respond("hint") == ["Hint: cut A top 1."]
   expect sitting.respond("cut A top 1").last() == "You win, 24 to 19."
 }
 
 // A is a 7x2 with the only mango for my dress's collar, and any 4x2 of it would ruin that.
-fn with_one_place_for_a_collar() -> (Session, List<Text>) {
+fn with_one_place_for_a_collar() -> Replay {
   after_typing(1224, "a t 6,b l 7,b l 4,d t 3,1,c t 1,a l 3,c l 3,b t 3,take e")
 }
 
 test "an offcut isn't named or valued for a body that would ruin the collar" {
-  var (sitting, shown) = with_one_place_for_a_collar()
+  var Replay { sitting, answer: shown, .. } = with_one_place_for_a_collar()
   expect shown.has(" 15 dress      4x2:B  3x1@             15 kaftan     ✓  3x1*")
   expect shown.has("A 7x2    3.4 dress, 3 cuts             6.8 kaftan, 2 cuts")
   expect shown.has("B 2x6    3.4 dress, 1 cut              6.8 kaftan, 2 cuts")
@@ -1021,7 +1039,7 @@ test "an offcut isn't named or valued for a body that would ruin the collar" {
 }
 
 test "cuts marks a take that loses its order, which I may still make" {
-  var sitting = with_one_place_for_a_collar().0
+  var sitting = with_one_place_for_a_collar().sitting
   expect sitting.respond("cuts").join("\n") == """
     cut A left 4, to get the 4x2 as the body of the dress.
       But then the dress couldn't be finished.
@@ -1037,7 +1055,7 @@ test "cuts marks a take that loses its order, which I may still make" {
 }
 
 test "one 2x4 isn't valued as both panels of my skirt, or as both of Ama's sleeves" {
-  var (sitting, shown) = after_typing(111, "a l 2,b t 5,1")
+  var Replay { sitting, answer: shown, .. } = after_typing(111, "a l 2,b t 5,1")
   expect shown.has("B 2x4    4.3 skirt, fits now           5.5 shirt, 1 cut")
   expect sitting.respond("value b").join("\n") == """
     B, the 2x4, could give you:
@@ -1051,7 +1069,7 @@ test "one 2x4 isn't valued as both panels of my skirt, or as both of Ama's sleev
 }
 
 test "panels that aren't twins don't count on the same cloth either" {
-  expect answer_to(111, "a l 2,b t 5,1,value c") == """
+  expect after_typing(111, "a l 2,b t 5,1,value c").answer.join("\n") == """
     C, the 3x5, could give you:
      6.8 kaftan, 2 cuts: the collar, 3x1*
      4.3 skirt, 2 cuts: the front, 2x4↕
@@ -1070,7 +1088,7 @@ test "panels that aren't twins don't count on the same cloth either" {
 }
 
 test "a size from my book is refused with word that turning it works" {
-  var sitting = after_typing(3, "a 6x9,a t 2").0
+  var sitting = after_typing(3, "a 6x9,a t 2").sitting
   two_cuts = "A cut runs right across, so keep the whole width or the whole height."
   refusal: List<Text> = [
     "A is 9x4, so it can't be cut to 4x2.",
@@ -1092,14 +1110,14 @@ test "a size from my book is refused with word that turning it works" {
 }
 
 test "so is an offcut's own size, turned" {
-  var sitting = after_typing(111, "a l 2,b t 5,1").0
+  var sitting = after_typing(111, "a l 2,b t 5,1").sitting
   expect sitting.respond(each("b 4x2", "try b 4x2"))
     == ["B is 2x4, so it can't be cut to 4x2.", "Turned, it would give you a panel: cut B 2x4."]
   expect sitting.respond("b 4x1") == ["B is 2x4, so it can't be cut to 4x1."]
 }
 
 test "a turned size is suggested even if its panel would lose the order, as try then says" {
-  var sitting = with_one_place_for_a_collar().0
+  var sitting = with_one_place_for_a_collar().sitting
   expect sitting.respond("a 2x4").last() == "Turned, it would give you a panel: cut A 4x2."
   expect sitting.respond("try cut A 4x2").has("  Your dress order would be lost.")
   expect news(sitting.respond("a 4x2")).lines()[1..3] == [
@@ -1109,19 +1127,19 @@ test "a turned size is suggested even if its panel would lose the order, as try 
 }
 
 test "a size still means the top left corner, though my motif is at the other end" {
-  var sitting = after_typing(3, "a 18x7").0
+  var sitting = after_typing(3, "a 18x7").sitting
   expect sitting.respond("c 3x3").has("You take the 3x3 as the back of the waistcoat.")
   _ = sitting.respond("undo")
   expect sitting.respond("cuts")[0] == "cut C right 3, to get the 3x3 as the crown of the cap."
 }
 
 test "value says so when an offcut gives one tailor nothing" {
-  expect answer_to(292, "a l 2,value b") == """
+  expect after_typing(292, "a l 2,value b").answer.join("\n") == """
     B, the 1x9, could give you nothing.
     B, the 1x9, could give Ama:
      4.4 kaftan, 1 cut: the collar, 3x1*
     """
-  expect answer_to(292, "a l 2,value c") == """
+  expect after_typing(292, "a l 2,value c").answer.join("\n") == """
     C, the 1x9, could give you:
      3.0 dress, 2 cuts: the collar, 3x1@
     C, the 1x9, could give Ama nothing.
@@ -1130,7 +1148,7 @@ test "value says so when an offcut gives one tailor nothing" {
 
 test "a long list of scraps goes on to the next line" {
   typed = "a r 1,a r 6,c r 1,a l 1,d l 2,c l 2,f b 4,a t 3,h b 3,g l 1,c b 2,c t 1"
-  expect news_after(921, typed) == """
+  expect news(after_typing(921, typed).answer) == """
     You cut 1 off the top of the 1x5.
       To the scrap basket: 1x1.
     Ama cuts 1 off the left of the 2x5.
