@@ -1,22 +1,144 @@
+// The helpers for typing into a session, and then the tests that are about no one command.
 import ./bolt { Taken }
 import ./cloth { Piece, Side }
 import ./helpers { duel, play_and_tell, random_move, snip }
 
-// The player is on turn, and B is a 5x9 whose top would do for a headwrap or a trouser leg.
-fn with_a_strip() -> Session {
-  var state = duel([:headwrap, :trousers], [:shirt])
-  snip(edit state, 0, :left, 5)
-  snip(edit state, 0, :right, 1)
+// Two levels show that the one that I chose is used. The master is too slow for so many duels.
+pub const quick_skills = [Skill.apprentice, Skill.journeyman]
+
+// A duel that's under way, with the answer to the last line typed, and to all of them.
+pub data Replay { sitting: Session, answer: List<Text>, all_answers: List<Text> }
+
+// Starts a duel, and types these lines. Commas or line breaks part them.
+pub fn after_typing(
+  seed: Int,
+  lines: Str,
+  skill: Skill = :apprentice,
+  first: Tailor = :player,
+) -> Replay {
+  var replay = Replay { sitting: start(seed, skill, first).0, answer: [], all_answers: [] }
+  for line in lines.split_in(ascii_set(",\n")) {
+    replay.answer = replay.sitting.respond(line)
+    replay.all_answers += replay.answer
+  }
+
+  replay
+}
+
+// Sits the player down at this position, against the apprentice.
+pub fn seated_at(take state: Game) -> Session {
   Session { state, skill: :apprentice, rng: random.new(0) }
 }
 
+// The player is on turn, and B is a 5x9 whose top would do for a headwrap or a trouser leg.
+pub fn with_a_strip() -> Session {
+  var state = duel([:headwrap, :trousers], [:shirt])
+  snip(edit state, 0, :left, 5)
+  snip(edit state, 0, :right, 1)
+  seated_at(state)
+}
+
+// A is a 7x2 with the only mango for my dress's collar, and any 4x2 of it would ruin that.
+pub fn with_one_place_for_a_collar() -> Replay {
+  after_typing(1224, "a t 6,b l 7,b l 4,d t 3,1,c t 1,a l 3,c l 3,b t 3,take e")
+}
+
+// Returns the session at each of the player's turns in one duel. The player cuts at random, which
+// leaves more kinds of offcut about than good play does.
+pub fn turns_of(seed: Int) -> List<Session> {
+  var sitting = start(seed, :apprentice, :player).0, rng = random.new(seed)
+  var turns = List<Session>()
+  while not sitting.is_finished() {
+    turns.push(sitting)
+    _ = sitting.play_round(rng.choice(sitting.state.moves()) else panic("no move"))
+  }
+
+  turns
+}
+
+// Types a move, and then its number if a list comes up. Returns the last answer.
+pub fn type_move(edit sitting: Session, move: Move) -> List<Text> {
+  offcut = sitting.state.bolt.offcuts[move.at]
+  answer = sitting.respond(commands.spell(label(move.at), move.cut))
+  if not is_list_waiting(sitting) { return answer }
+
+  Pick { piece, need } = move.pick else panic("a list came up with nothing to take")
+  index = offers(sitting).find(as_seen(Taken { piece, need }, offcut)) else panic("it isn't listed")
+  sitting.respond("{index + 1}")
+}
+
+// Types an advised move, and then its choice if a list comes up. Returns what it said I'd get.
+pub fn do_as_advised(edit sitting: Session, advice: Str) -> Text {
+  (command, some(offer)) =
+    advice.trim_suffix(".").cut_text(", to get ") else panic("the advice doesn't say what to get")
+  _ = sitting.respond(command)
+  if is_list_waiting(sitting) {
+    lines = offers(sitting)
+    expect lines.count(line => line == offer) == 1
+    _ = sitting.respond("{(lines.find_where(line => line == offer) else panic("counted")) + 1}")
+  }
+
+  offer
+}
+
+// Returns the order books that an answer shows: their heading, and a row for each of the five fees.
+pub fn books(answer: [Text]) -> Text {
+  heading = answer.find_where(line => line.starts_with("Your orders")) else panic("no books")
+  answer[heading..heading + 6].join("\n")
+}
+
+// Returns what an answer says below the table.
+pub fn news(answer: [Text]) -> Text {
+  gap = answer.find_last_where(line => line.is_empty()) else panic("no table")
+  answer[gap + 1..].join("\n")
+}
+
+pub fn choices_after(edit sitting: Session, cut: Str) -> List<Text> {
+  sitting.respond(cut)[0].lines()[1..].map(line => "{line}")
+}
+
+// Returns what each line of the list offers, without its number.
+pub fn offers(sitting: Session) -> List<Text> {
+  sitting.prompt().lines()[1..].map(line => "{line.cut_text(". ").1 else panic("no number")}")
+}
+
+pub fn is_list_waiting(sitting: Session) -> Bool { not sitting.choices.is_empty() }
+
+// Returns the move that Ama would make in the player's place.
+pub fn her_move(sitting: Session) -> Move {
+  var rng = copy sitting.rng
+  rival.choose(sitting.state, sitting.skill, edit rng)
+}
+
+// Returns the panel that the player took between two positions.
+pub fn gained(before: Game, after: Game) -> Taken {
+  after.bolt.panels[before.bolt.panels.size..].first_where(taken => taken.need.tailor == :player)
+    else panic("the player took nothing")
+}
+
+// Says what was taken from an offcut, going just by where the two lie in the picture.
+pub fn as_seen(taken: Taken, offcut: Piece) -> Text {
+  Taken { piece, need } = taken
+  half = if 2 * piece.area() != offcut.area() {
+    ""
+  } else if piece.width < offcut.width {
+    if piece.x == offcut.x { "left " } else { "right " }
+  } else {
+    if piece.y == offcut.y { "top " } else { "bottom " }
+  }
+
+  size = "{piece.width}x{piece.height}"
+  "the {half}{size} as the {need.panel.title} of the {need.panel.garment.name}"
+}
+
+// Says whether two sessions are the same, except that `a` has taken back `more_undone` more moves.
 // Generators can't be compared, so this compares the next number that each would give.
-fn is_same(a: Session, b: Session) -> Bool {
+pub fn is_same(a: Session, b: Session, more_undone: Int = 0) -> Bool {
   var a_rng = copy a.rng, b_rng = copy b.rng
   a.state == b.state
     and a.choices == b.choices
     and a.earlier.map(point => point.state) == b.earlier.map(point => point.state)
-    and a.moves_taken_back == b.moves_taken_back
+    and a.moves_taken_back == b.moves_taken_back + more_undone
     and a.has_quit == b.has_quit
     and a_rng.float() == b_rng.float()
 }
@@ -101,10 +223,6 @@ test "a piece that suits two garments waits for my choice" {
   expect sitting.state.earned(:player) == 0 and sitting.state.turn == :player
 }
 
-fn choices_after(edit sitting: Session, cut: Str) -> List<Text> {
-  sitting.respond(cut)[0].lines()[1..].map(line => "{line}")
-}
-
 test "the choices name their halves, starting with the side that I typed" {
   var sitting = after_typing(21, "cut A top 3").sitting
   expect choices_after(edit sitting, "cut C top 3") == [
@@ -171,7 +289,7 @@ test "an offcut that fits can be picked up" {
   var state = duel([:headwrap, :sash], [:shirt])
   snip(edit state, 0, :left, 5)
   snip(edit state, 1, :top, 2)
-  var sitting = Session { state, skill: :apprentice, rng: random.new(0) }
+  var sitting = seated_at(state)
   expect sitting.respond("take c").has("  Your headwrap order is finished, and earns 5!")
 }
 
@@ -211,38 +329,12 @@ test "following the hints plays a duel to its verdict, within 80 columns" (seed:
     advice = hint.trim_prefix("Hint: ").trim_suffix(".")
     before = copy sitting.state
     answer = sitting.respond(advice.cut(',').0)
-    if not sitting.choices.is_empty() { answer = sitting.respond("1") }
+    if is_list_waiting(sitting) { answer = sitting.respond("1") }
     expect sitting.state != before
     expect hint.char_count() <= 80 and answer.all(line => line.char_count() <= 80)
   }
 
   expect answer.last_items(2) == report.verdict(sitting.state)
-}
-
-// Returns the panel that the player took between two positions.
-fn gained(before: Game, after: Game) -> Taken {
-  after.bolt.panels[before.bolt.panels.size..].first_where(taken => taken.need.tailor == :player)
-    else panic("the player took nothing")
-}
-
-// Says what was taken from an offcut, going just by where the two lie in the picture.
-fn as_seen(taken: Taken, offcut: Piece) -> Text {
-  Taken { piece, need } = taken
-  half = if 2 * piece.area() != offcut.area() {
-    ""
-  } else if piece.width < offcut.width {
-    if piece.x == offcut.x { "left " } else { "right " }
-  } else {
-    if piece.y == offcut.y { "top " } else { "bottom " }
-  }
-
-  size = "{piece.width}x{piece.height}"
-  "the {half}{size} as the {need.panel.title} of the {need.panel.garment.name}"
-}
-
-// Returns what each line of the list offers, without its number.
-fn offers(sitting: Session) -> List<Text> {
-  sitting.prompt().lines()[1..].map(line => "{line.cut_text(". ").1 else panic("no number")}")
 }
 
 // Lists every way to start a turn on this piece, with each cut measured from both sides.
@@ -253,19 +345,6 @@ fn openings(piece: Piece) -> List<Cut?> {
   }
 
   cuts
-}
-
-// Returns the session at each of the player's turns in one duel. The player cuts at random, which
-// leaves more kinds of offcut about than good play does.
-fn turns_of(seed: Int) -> List<Session> {
-  var sitting = start(seed, :apprentice, :player).0, rng = random.new(seed)
-  var turns = List<Session>()
-  while not sitting.is_finished() {
-    turns.push(sitting)
-    _ = sitting.play_round(rng.choice(sitting.state.moves()) else panic("no move"))
-  }
-
-  turns
 }
 
 test "the lines of every list differ, and each names the piece that it gives me" (seed: Int) {
@@ -289,24 +368,9 @@ test "the lines of every list differ, and each names the piece that it gives me"
   }
 }
 
-// Types an advised move, and then its choice if a list comes up. Returns what it said I'd get.
-fn do_as_advised(edit sitting: Session, advice: Str) -> Text {
-  (command, some(offer)) =
-    advice.trim_suffix(".").cut_text(", to get ") else panic("the advice doesn't say what to get")
-  _ = sitting.respond(command)
-  if not sitting.choices.is_empty() {
-    lines = offers(sitting)
-    expect lines.count(line => line == offer) == 1
-    _ = sitting.respond("{(lines.find_where(line => line == offer) else panic("counted")) + 1}")
-  }
-
-  offer
-}
-
 test "doing as a hint says gets me the very piece that Ama would take" (seed: Int) {
   for sitting in turns_of(seed) {
-    var rng = copy sitting.rng
-    meant = rival.choose(sitting.state, sitting.skill, edit rng)
+    meant = her_move(sitting)
     pick = meant.pick else continue
 
     var follower = copy sitting
@@ -317,20 +381,6 @@ test "doing as a hint says gets me the very piece that Ama would take" (seed: In
     expect offer == as_seen(taken, sitting.state.bolt.offcuts[meant.at])
   }
 }
-
-// Types a move, and then its number if a list comes up. Returns the last answer.
-fn type_move(edit sitting: Session, move: Move) -> List<Text> {
-  offcut = sitting.state.bolt.offcuts[move.at]
-  answer = sitting.respond(commands.spell(label(move.at), move.cut))
-  if sitting.choices.is_empty() { return answer }
-
-  Pick { piece, need } = move.pick else panic("a list came up with nothing to take")
-  index = offers(sitting).find(as_seen(Taken { piece, need }, offcut)) else panic("it isn't listed")
-  sitting.respond("{index + 1}")
-}
-
-// Two levels show that the one that I chose is used. The master is too slow for so many duels.
-const quick_skills = [Skill.apprentice, Skill.journeyman]
 
 test "each round shows the new table, both turns, and then the prompt or the verdict" (
   seed: Int,
@@ -391,7 +441,7 @@ test "a turn that sweeps up 19 offcuts is told within 80 columns" {
     state.play(state.moves_for(name[0] - 'A', cut).last() else panic("no move"))
   }
 
-  var sitting = Session { state, skill: :apprentice, rng: random.new(0) }
+  var sitting = seated_at(state)
   expect sitting.respond("h t 1").last_items(4).join("\n") == """
       To the scrap basket: 7x1, 1x7, 4x1, 1x4, 2x3, 1x9, 1x4, 1x7, 1x7, 1x7, 1x7,
       7x1, 1x9, 1x9, 1x9, 1x9, 1x9, 1x9, 1x5.
@@ -403,37 +453,6 @@ test "a turn that sweeps up 19 offcuts is told within 80 columns" {
 test "a cut that lacks its offcut or its side gets an example of a whole one" {
   var sitting = with_a_strip()
   expect sitting.respond(each("cut left 3", "cut b 3", "take top 2")) == [Mistake.nonsense.answer]
-}
-
-// A duel that's under way, with the answer to the last line typed, and to all of them.
-data Replay { sitting: Session, answer: List<Text>, all_answers: List<Text> }
-
-// Starts a duel, and types these lines. Commas or line breaks part them.
-fn after_typing(
-  seed: Int,
-  lines: Str,
-  skill: Skill = :apprentice,
-  first: Tailor = :player,
-) -> Replay {
-  var replay = Replay { sitting: start(seed, skill, first).0, answer: [], all_answers: [] }
-  for line in lines.split_in(ascii_set(",\n")) {
-    replay.answer = replay.sitting.respond(line)
-    replay.all_answers += replay.answer
-  }
-
-  replay
-}
-
-// Returns the order books that an answer shows: their heading, and a row for each of the five fees.
-fn books(answer: [Text]) -> Text {
-  heading = answer.find_where(line => line.starts_with("Your orders")) else panic("no books")
-  answer[heading..heading + 6].join("\n")
-}
-
-// Returns what an answer says below the table.
-fn news(answer: [Text]) -> Text {
-  gap = answer.find_last_where(line => line.is_empty()) else panic("no table")
-  answer[gap + 1..].join("\n")
 }
 
 test "my trousers are lost when the only cloth for them would give just one leg" {
@@ -636,7 +655,8 @@ test "doing as any line of cuts says gets me the piece that it names" (seed: Int
       var follower = copy sitting
       offer = do_as_advised(edit follower, line)
       taken = gained(turn.state, follower.state)
-      at = turn.find(line.cut(',').0.words().list()[1]) else panic("no such offcut")
+      labels = List.filled_by(turn.state.bolt.offcuts.size, at => label(at))
+      at = labels.find(line.cut(',').0.words().list()[1]) else panic("no such offcut")
       offcut = turn.state.bolt.offcuts[at]
       expect offcut.covers(taken.piece.x, taken.piece.y) and offer == as_seen(taken, offcut)
     }
@@ -728,7 +748,7 @@ test "undo shows the table as it was, and an order that was lost is open again" 
   expect sitting.respond("a l 3").any(line => line.starts_with(" 12 trousers   lost"))
 
   expect sitting.respond("undo") == table + ["You take back your last move.", "Your cut?"]
-  expect is_same(sitting, Session { ..before, moves_taken_back: 1 })
+  expect is_same(sitting, before, more_undone: 1)
   expect sitting.respond("value C").has(" 3.5 trousers, 1 cut: the left leg, 5x2↔")
 }
 
@@ -767,8 +787,8 @@ test "I can undo as far as Ama's opening cut, and get the same hint and replies 
     expect sitting.respond("undo").has("You take back your last move.")
   }
 
-  expect sitting.respond("undo") == [Mistake.no_undo.answer]
-  expect is_same(sitting, Session { ..opening, moves_taken_back: 2 })
+  expect sitting.respond("undo") == ["There's no move to take back."]
+  expect is_same(sitting, opening, more_undone: 2)
   expect sitting.state.bolt.offcuts.size == 2
   expect lines.map(line => sitting.respond(line)) == first_time
 }
@@ -833,7 +853,7 @@ test "a duel runs as if I'd typed only the moves that stand" (seed: Int, first: 
       _ = sitting.respond(typed)
       expect sitting.respond("undo")[0] == "You put that cut aside."
     } else if standing.pop() is none {
-      expect sitting.respond("undo") == [Mistake.no_undo.answer]
+      expect sitting.respond("undo") == ["There's no move to take back."]
     } else {
       expect sitting.respond("undo").has("You take back your last move.")
       undone += 1
@@ -854,7 +874,7 @@ test "a duel runs as if I'd typed only the moves that stand" (seed: Int, first: 
     expect answer == step.answer
   }
 
-  expect is_same(sitting, Session { ..straight, moves_taken_back: undone })
+  expect is_same(sitting, straight, more_undone: undone)
 }
 
 test "a cut by size is reported as a cut from the top or the left" {
@@ -1019,11 +1039,6 @@ test "a hint gives the cut that wins me the duel, though it takes nothing" {
   expect sitting.respond("cut A top 1").last() == "You win, 24 to 19."
 }
 
-// A is a 7x2 with the only mango for my dress's collar, and any 4x2 of it would ruin that.
-fn with_one_place_for_a_collar() -> Replay {
-  after_typing(1224, "a t 6,b l 7,b l 4,d t 3,1,c t 1,a l 3,c l 3,b t 3,take e")
-}
-
 test "an offcut isn't named or valued for a body that would ruin the collar" {
   var Replay { sitting, answer: shown, .. } = with_one_place_for_a_collar()
   expect shown.has(" 15 dress      4x2:B  3x1@             15 kaftan     ✓  3x1*")
@@ -1109,7 +1124,7 @@ test "a size from my book is refused with word that turning it works" {
   expect sitting.respond("1").has("You take the 2x4 as the front of the apron.")
 }
 
-test "so is an offcut's own size, turned" {
+test "an offcut's own size, turned, is refused with word that turning it works" {
   var sitting = after_typing(111, "a l 2,b t 5,1").sitting
   expect sitting.respond(each("b 4x2", "try b 4x2"))
     == ["B is 2x4, so it can't be cut to 4x2.", "Turned, it would give you a panel: cut B 2x4."]
