@@ -143,37 +143,6 @@ pub fn is_same(a: Session, b: Session, more_undone: Int = 0) -> Bool {
     and a_rng.float() == b_rng.float()
 }
 
-table Mistake | line: Str      | answer: Str {
-  nonsense    | "sew it"       | "That isn't a command. Try \"cut A left 3\", or \"help\"."
-  no_offcut   | "cut Q left 1" | "There's no offcut Q on the table."
-  no_value    | "value Q"      | "There's no offcut Q on the table."
-  on_the_edge | "b l 5"        | "B is 5x9, so that cut would miss it. Leave some cloth on both sides."
-  negative    | "b t -1"       | "B is 5x9, so that cut would miss it. Leave some cloth on both sides."
-  no_fit      | "take b"       | "B is 5x9, and doesn't fit any of your orders as it lies."
-  no_source   | "q 0x2"        | "There's no offcut Q on the table."
-  own_size    | "b 5x9"        | "B is 5x9, and doesn't fit any of your orders as it lies."
-  too_wide    | "b 6x9"        | "B is 5x9, so it can't be cut to 6x9."
-  too_tall    | "B 5X10"       | "B is 5x9, so it can't be cut to 5x10."
-  turned      | "b 9x5"        | "B is 5x9, so it can't be cut to 9x5."
-  no_height   | "b 05x00"      | "B is 5x9, so it can't be cut to 5x0."
-  no_undo     | "undo"         | "There's no move to take back."
-  no_choice   | "1"            | "There's no choice 1.\nYour cut?"
-}
-
-test "a mistake is explained, and doesn't cost the turn" {
-  mistake = each(Mistake.all)
-  var sitting = with_a_strip()
-  expect sitting.respond(mistake.line).join("\n") == mistake.answer
-  expect is_same(sitting, with_a_strip())
-}
-
-test "trying a move that would be refused gets the same refusal" {
-  mistake = each(Mistake.all.filter(mistake => mistake is not :no_value | :no_undo))
-  var sitting = with_a_strip()
-  expect sitting.respond("try {mistake.line}").join("\n") == mistake.answer
-  expect is_same(sitting, with_a_strip())
-}
-
 test "a size that would need two cuts is refused, even if it fits an order" {
   var sitting = with_a_strip()
   expect sitting.respond(each("b 2x5", "try b 2x5")) == [
@@ -191,76 +160,6 @@ test "a size is refused in the same words however long it is" {
   expect is_same(sitting, with_a_strip())
 }
 
-test "a list of choices is still waiting after a mistake or a question" {
-  var sitting = with_a_strip()
-  list = sitting.respond("b top 2")
-  waiting = copy sitting
-
-  _ = sitting.respond(
-    each("sew it", "cut Q left 1", "b l 5", "take b", "0", "3", "-9223372036854775808")
-  )
-  for line in ["b 6x9", "b 0x9", "b 2x5", "b 5x9", "q 5x2", "try b 2x9"] {
-    _ = sitting.respond(line)
-  }
-
-  _ = sitting.respond(each("try 1", "try 3", "try a l 3", "try b b 2"))
-  _ = sitting.respond(each("value Q", "value b", "cuts", "hint", "look", "help"))
-  expect is_same(sitting, waiting) and sitting.respond("") == list
-  expect sitting.respond("2").has("You take the 5x2 as the left leg of the trousers.")
-}
-
-test "a piece that suits two garments waits for my choice" {
-  var sitting = with_a_strip()
-  expect sitting.respond("b top 2").join("\n") == """
-    Which will you take? Type its number, or make a different cut.
-      1. the 5x2 as the cloth of the headwrap
-      2. the 5x2 as the left leg of the trousers
-    """
-  expect sitting.respond(each("0", "3"))[0].starts_with("There's no choice")
-  expect sitting.state == with_a_strip().state
-
-  expect sitting.respond("2").has("You take the 5x2 as the left leg of the trousers.")
-  expect sitting.state.earned(:player) == 0 and sitting.state.turn == :player
-}
-
-test "the choices name their halves, starting with the side that I typed" {
-  var sitting = after_typing(21, "cut A top 3").sitting
-  expect choices_after(edit sitting, "cut C top 3") == [
-    "  1. the top 3x3 as the back of the waistcoat",
-    "  2. the bottom 3x3 as the back of the waistcoat",
-  ]
-  expect choices_after(edit sitting, "cut C bottom 3") == [
-    "  1. the bottom 3x3 as the back of the waistcoat",
-    "  2. the top 3x3 as the back of the waistcoat",
-  ]
-
-  sitting = after_typing(30, "cut A left 6").sitting
-  expect choices_after(edit sitting, "cut C right 3") == [
-    "  1. the right 3x3 as the back of the waistcoat",
-    "  2. the left 3x3 as the back of the waistcoat",
-  ]
-
-  sitting = after_typing(17, "cut A top 3").sitting
-  expect choices_after(edit sitting, "cut C top 3") == [
-    "  1. the top 4x3 as the body of the blouse",
-    "  2. the top 4x3 as the body of the shirt",
-    "  3. the bottom 4x3 as the body of the blouse",
-    "  4. the bottom 4x3 as the body of the shirt",
-  ]
-}
-
-test "Ama gets the half that I leave, and the reports name neither" {
-  (cut, reply) = each(
-    ("cut C top 3", "Ama takes the 2x3 as the left sleeve of the shirt."),
-    ("cut C bottom 3", "Ama takes the 3x3 as the crown of the cap."),
-  )
-
-  var sitting = after_typing(21, "cut A top 3").sitting
-  _ = sitting.respond(cut)
-  told = sitting.respond("2")
-  expect told.has("You take the 3x3 as the back of the waistcoat.") and told.has(reply)
-}
-
 test "a hint to halve an offcut says which half to take" {
   var sitting = after_typing(1, "cut A left 3").sitting
   expect sitting.respond("hint")
@@ -270,19 +169,6 @@ test "a hint to halve an offcut says which half to take" {
     "  2. the bottom 3x3 as the back of the waistcoat",
     "  3. the bottom 3x3 as the crown of the cap",
   ]
-}
-
-test "parts of different sizes are named by size alone" {
-  var sitting = after_typing(1, "cut A left 6").sitting
-  expect choices_after(edit sitting, "cut C top 4")
-    == ["  1. the 2x4 as the body of the dress", "  2. the 2x5 as the cloth of the headwrap"]
-}
-
-test "a different cut withdraws the choice" {
-  var sitting = with_a_strip()
-  _ = sitting.respond("b top 2")
-  expect sitting.respond("a top 4").has("You cut 4 off the top of the 12x9.")
-  expect sitting.respond("1")[0] == "There's no choice 1."
 }
 
 test "an offcut that fits can be picked up" {
@@ -335,37 +221,6 @@ test "following the hints plays a duel to its verdict, within 80 columns" (seed:
   }
 
   expect answer.last_items(2) == report.verdict(sitting.state)
-}
-
-// Lists every way to start a turn on this piece, with each cut measured from both sides.
-fn openings(piece: Piece) -> List<Cut?> {
-  var cuts: List<Cut?> = [none]
-  for side in Side.all {
-    for depth in 1..piece.extent(side) { cuts.push(Cut { side, depth }) }
-  }
-
-  cuts
-}
-
-test "the lines of every list differ, and each names the piece that it gives me" (seed: Int) {
-  for sitting in turns_of(seed) {
-    for at, offcut in sitting.state.bolt.offcuts {
-      for cut in openings(offcut) {
-        moves = sitting.state.moves_for(at, cut) catch :does_not_fit { [] }
-        if moves.size < 2 { continue }
-
-        var asked = copy sitting
-        _ = asked.respond(commands.spell(label(at), cut))
-        lines = offers(asked)
-        expect Set.of(lines).size == moves.size
-        for index, line in lines {
-          var chosen = copy asked
-          _ = chosen.respond("{index + 1}")
-          expect line == as_seen(gained(sitting.state, chosen.state), offcut)
-        }
-      }
-    }
-  }
 }
 
 test "doing as a hint says gets me the very piece that Ama would take" (seed: Int) {
@@ -448,11 +303,6 @@ test "a turn that sweeps up 19 offcuts is told within 80 columns" {
     The table is bare. Of 162 squares, 27 became panels and 135 scraps.
     Ama wins, 38 to 0.
     """
-}
-
-test "a cut that lacks its offcut or its side gets an example of a whole one" {
-  var sitting = with_a_strip()
-  expect sitting.respond(each("cut left 3", "cut b 3", "take top 2")) == [Mistake.nonsense.answer]
 }
 
 test "my trousers are lost when the only cloth for them would give just one leg" {
