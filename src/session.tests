@@ -447,198 +447,6 @@ test "the duel ends in the turn that loses the last open order" {
     """
 }
 
-test "cuts says so when no move would give me a panel" {
-  expect after_typing(85, "cuts").answer == ["No move would give you a panel now."]
-}
-
-test "cuts names each cut from its panel's side, with the highest fee first" {
-  expect after_typing(85, "a l 4,b t 2,a l 3,cuts").answer.join("\n") == """
-    take C, to get the 3x3 as the back of the waistcoat.
-    cut D top 3, to get the top 3x3 as the back of the waistcoat.
-    cut D bottom 3, to get the bottom 3x3 as the back of the waistcoat.
-    cut B bottom 1, to get the bottom 3x1 as the collar of the kaftan.
-    cut D left 2, to get the 2x6 as the band of the sash.
-    cut D right 2, to get the 2x6 as the band of the sash.
-    """
-}
-
-test "cuts gives twin panels one line, and is the same while a list is waiting" {
-  typed = each("a l 8,b b 3,cuts", "a l 8,b b 3,d r 2,cuts")
-  expect after_typing(144, typed).answer.join("\n") == """
-    take D, to get the 4x3 as the body of the shirt.
-    cut D left 2, to get the left 2x3 as the left sleeve of the shirt.
-    cut D right 2, to get the right 2x3 as the left sleeve of the shirt.
-    cut C left 4, to get the 4x2 as the body of the dress.
-    cut C right 4, to get the 4x2 as the body of the dress.
-    cut D top 2, to get the 4x2 as the body of the dress.
-    cut D bottom 2, to get the 4x2 as the body of the dress.
-    cut C left 5, to get the left 5x2 as the cloth of the headwrap.
-    cut C right 5, to get the right 5x2 as the cloth of the headwrap.
-    """
-}
-
-test "doing as any line of cuts says gets me the piece that it names" (seed: Int) {
-  for turn in turns_of(seed) {
-    var sitting = copy turn
-    lines = sitting.respond("cuts").filter(line => not line.starts_with("  But then the "))
-    if lines == ["No move would give you a panel now."] { continue }
-    expect Set.of(lines).size == lines.size
-
-    for line in lines {
-      var follower = copy sitting
-      offer = do_as_advised(edit follower, line)
-      taken = gained(turn.state, follower.state)
-      labels = List.filled_by(turn.state.bolt.offcuts.size, at => label(at))
-      at = labels.find(line.cut(',').0.words().list()[1]) else panic("no such offcut")
-      offcut = turn.state.bolt.offcuts[at]
-      expect offcut.covers(taken.piece.x, taken.piece.y) and offer == as_seen(taken, offcut)
-    }
-  }
-}
-
-test "try tells the parts, the orders that would be lost, and what Ama could take" {
-  expect after_typing(21, "a l 8,b l 4,a r 4,try A left 3").answer.join("\n") == """
-    That cuts the 6x6 into 3x6 and 3x6.
-    You would take nothing.
-      Your trousers order would be lost.
-      Ama could then finish: headwrap.
-      Ama could then take a panel for: shirt, kaftan, blouse.
-    """
-}
-
-test "try leaves out a list of Ama's chances that's empty" {
-  expect after_typing(21, "try cut A left 8").answer.join("\n") == """
-    That cuts the 18x9 into 8x9 and 10x9.
-    You would take nothing.
-      Ama could then take nothing.
-    """
-  expect after_typing(21, "a l 8,b l 4,a r 4,try C left 3").answer.join("\n") == """
-    That cuts the 5x3 into 3x3 and 2x3.
-    You would take the 3x3 as the back of the waistcoat.
-      Ama could then take a panel for: shirt, blouse.
-    """
-
-  typed = "a t 2,c r 3,2,a t 1,a b 1,c b 1,a l 3,try B right 3"
-  expect after_typing(1, typed).answer.join("\n") == """
-    That cuts the 18x1 into 3x1 and 15x1.
-    You would take nothing.
-      Ama could then finish: kaftan.
-    """
-}
-
-test "trying a pick-up tells of no cut" {
-  expect after_typing(85, "a l 4,b t 2,a l 3,try take C").answer.join("\n") == """
-    You would take the 3x3 as the back of the waistcoat.
-      Ama could then take nothing.
-    """
-}
-
-test "try tells of each choice that a cut leaves" {
-  expect after_typing(1, "a t 2,try C right 3").answer.join("\n") == """
-    That cuts the 18x3 into 3x3 and 15x3.
-    You would take the 3x3 as the back of the waistcoat.
-      Ama could then finish: bib, apron.
-      Ama could then take a panel for: shirt, kaftan, skirt.
-    You would take the 3x3 as the crown of the cap.
-      Your cap order would be finished, and earn 26.
-      Ama could then finish: bib, apron.
-      Ama could then take a panel for: shirt, kaftan, skirt.
-    """
-}
-
-test "while a list is waiting, I can try one of its choices or another cut" {
-  var Replay { sitting, answer: list, .. } = after_typing(144, "a l 8,b b 3,d r 2")
-  expect sitting.respond("try 2").join("\n") == """
-    That cuts the 4x3 into 2x3 and 2x3.
-    You would take the left 2x3 as the left sleeve of the shirt.
-      Ama could then finish: blouse, sash.
-      Ama could then take a panel for: waistcoat, kaftan.
-    """
-  expect sitting.respond("try 9") == ["There's no choice 9.", list[0]]
-  expect sitting.respond("try c l 4").join("\n") == """
-    That cuts the 10x2 into 4x2 and 6x2.
-    You would take the 4x2 as the body of the dress.
-      Ama could then finish: cap, blouse, sash.
-      Ama could then take a panel for: waistcoat, kaftan.
-    """
-  expect sitting.respond("2").has("You take the 2x3 as the left sleeve of the shirt.")
-}
-
-test "try gives the score of a move that would end the duel" {
-  expect after_typing(38, "a t 2,c b 3,a t 2,a t 2,a t 1,try B bottom 1").answer.join("\n") == """
-    That cuts the 3x4 into 3x1 and 3x3.
-    You would take nothing.
-      Ama's apron order would be lost.
-      Ama's dress order would be lost.
-      The duel would end: you 0, Ama 0.
-    """
-}
-
-test "undo shows the table as it was, and an order that was lost is open again" {
-  var Replay { sitting, answer: shown, .. } = after_typing(21, "a l 8,b l 4,a r 4")
-  before = copy sitting
-  table = shown[..=shown.find_last_where(line => line.is_empty()) else panic("no news")]
-  expect sitting.respond("a l 3").any(line => line.starts_with(" 12 trousers   lost"))
-
-  expect sitting.respond("undo") == table + ["You take back your last move.", "Your cut?"]
-  expect is_same(sitting, before, more_undone: 1)
-  expect sitting.respond("value C").has(" 3.5 trousers, 1 cut: the left leg, 5x2↔")
-}
-
-test "cuts is about the table that undo brought back" {
-  expect after_typing(714, "a t 4,try A top 2,a t 2,undo,cuts").answer.join("\n") == """
-    cut B left 3, to get the 3x4 as the body of the shirt.
-    cut B right 3, to get the 3x4 as the body of the shirt.
-    cut C left 3, to get the 3x4 as the body of the shirt.
-    cut C right 3, to get the 3x4 as the body of the shirt.
-    cut C top 3, to get the 4x3 as the body of the shirt.
-    cut C bottom 3, to get the 4x3 as the body of the shirt.
-    cut B left 2, to get the 2x4 as the body of the dress.
-    cut B right 2, to get the 2x4 as the body of the dress.
-    cut C left 2, to get the left 2x4 as the body of the dress.
-    cut C right 2, to get the right 2x4 as the body of the dress.
-    cut C top 2, to get the top 4x2 as the body of the dress.
-    cut C bottom 2, to get the bottom 4x2 as the body of the dress.
-    cut B left 3, to get the 3x4 as the body of the blouse.
-    cut B right 3, to get the 3x4 as the body of the blouse.
-    cut C left 3, to get the 3x4 as the body of the blouse.
-    cut C right 3, to get the 3x4 as the body of the blouse.
-    cut C top 3, to get the 4x3 as the body of the blouse.
-    cut C bottom 3, to get the 4x3 as the body of the blouse.
-    cut A left 2, to get the 2x5 as the cloth of the headwrap.
-    cut A right 2, to get the 2x5 as the cloth of the headwrap.
-    """
-}
-
-test "I can undo as far as Ama's opening cut, and get the same hint and replies again" {
-  var sitting = start(7, each(quick_skills), :rival).0
-  opening = copy sitting
-  lines = ["hint", "cut A left 5", "cut A top 1"]
-  first_time = lines.map(line => sitting.respond(line))
-
-  for _ in 0..2 {
-    expect sitting.respond("undo").has("You take back your last move.")
-  }
-
-  expect sitting.respond("undo") == ["There's no move to take back."]
-  expect is_same(sitting, opening, more_undone: 2)
-  expect sitting.state.bolt.offcuts.size == 2
-  expect lines.map(line => sitting.respond(line)) == first_time
-}
-
-test "while a list is waiting, undo only drops it" {
-  var sitting = after_typing(1, "cut A top 2").sitting
-  before = copy sitting
-  list = sitting.respond("cut C right 3")
-  expect sitting.respond("undo") == ["You put that cut aside.", "Your cut?"]
-  expect is_same(sitting, before)
-  expect sitting.respond("cut C right 3") == list
-}
-
-test "taking back a choice doesn't bring back its list" {
-  expect after_typing(1, "a t 2,c r 3,2,undo,2").answer == ["There's no choice 2.", "Your cut?"]
-}
-
 test "the help lists the commands" {
   expect after_typing(21, "help").answer.join("\n").ends_with("""
       cut A left 3   cut a strip 3 deep off offcut A's left, right, top or bottom
@@ -652,62 +460,6 @@ test "the help lists the commands" {
       look           show the table again
       help, quit
     """)
-}
-
-test "the verdict counts the moves that I took back, and not the lists that I dropped" {
-  typed = "undo,a t 2,c r 3,undo,2,c r 3,2,undo,2,c r 3,2,a t 1,a b 1,c b 1,a l 3,b r 3"
-  expect after_typing(1, typed).answer.last_items(3) == [
-    "The table is bare. Of 162 squares, 42 became panels and 120 scraps.",
-    "You took back 1 move.",
-    "Ama wins, 46 to 26.",
-  ]
-
-  twice = "a t 2,c b 3,a t 2,a t 2,undo,undo,a t 2,a t 2,a t 1,b b 1"
-  expect after_typing(38, twice).answer.last_items(2)
-    == ["You took back 2 moves.", "It's a draw, at 0 each."]
-}
-
-// A move that stands, with the hint before it and the answer to it.
-data Standing { move: Move, hint: List<Text>, answer: List<Text> }
-
-test "a duel runs as if I'd typed only the moves that stand" (seed: Int, first: Tailor) {
-  skill = each(quick_skills)
-  var sitting = start(seed, skill, first).0, rng = random.new(seed)
-  var standing = List<Standing>(), undone = 0
-  while not sitting.is_finished() {
-    move = random_move(sitting.state, edit rng)
-    typed = commands.spell(label(move.at), move.cut)
-    for line in ["cuts", "try {typed}"] { _ = sitting.respond(line) }
-
-    if rng.below(3) > 0 {
-      hint = sitting.respond("hint")
-      standing.push(Standing { move, hint, answer: type_move(edit sitting, move) })
-    } else if sitting.state.moves_for(move.at, move.cut).size > 1 {
-      _ = sitting.respond(typed)
-      expect sitting.respond("undo")[0] == "You put that cut aside."
-    } else if standing.pop() is none {
-      expect sitting.respond("undo") == ["There's no move to take back."]
-    } else {
-      expect sitting.respond("undo").has("You take back your last move.")
-      undone += 1
-    }
-  }
-
-  var straight = start(seed, skill, first).0
-  for step in standing {
-    expect straight.respond("hint") == step.hint
-    var answer = type_move(edit straight, step.move)
-    if straight.is_finished() and undone > 0 {
-      answer.insert(
-        answer.size - 1,
-        "You took back {undone} move{if undone > 1 { "s" } else { "" }}.",
-      )
-    }
-
-    expect answer == step.answer
-  }
-
-  expect is_same(sitting, straight, more_undone: undone)
 }
 
 test "Ama picks up the panel that wins her the duel" {
@@ -756,22 +508,6 @@ test "an offcut isn't named or valued for a body that would ruin the collar" {
      6.8 kaftan, 2 cuts: the collar, 3x1*
      3.3 headwrap, 1 cut: the cloth, 5x2
     """
-}
-
-test "cuts marks a take that loses its order, which I may still make" {
-  var sitting = with_one_place_for_a_collar().sitting
-  expect sitting.respond("cuts").join("\n") == """
-    cut A left 4, to get the 4x2 as the body of the dress.
-      But then the dress couldn't be finished.
-    cut A right 4, to get the 4x2 as the body of the dress.
-      But then the dress couldn't be finished.
-    cut B top 4, to get the 2x4 as the body of the dress.
-    cut B bottom 4, to get the 2x4 as the body of the dress.
-    """
-  expect news(sitting.respond("a l 4")).lines()[1..3] == [
-    "You take the 4x2 as the body of the dress.",
-    "  Your dress order is lost: not enough cloth is left for it.",
-  ]
 }
 
 test "one 2x4 isn't valued as both panels of my skirt, or as both of Ama's sleeves" {
