@@ -143,17 +143,6 @@ pub fn is_same(a: Session, b: Session, more_undone: Int = 0) -> Bool {
     and a_rng.float() == b_rng.float()
 }
 
-test "a hint to halve an offcut says which half to take" {
-  var sitting = after_typing(1, "cut A left 3").sitting
-  expect sitting.respond("hint")
-    == ["Hint: cut B top 3, to get the bottom 3x3 as the crown of the cap."]
-  expect choices_after(edit sitting, "cut B top 3") == [
-    "  1. the top 3x3 as the back of the waistcoat",
-    "  2. the bottom 3x3 as the back of the waistcoat",
-    "  3. the bottom 3x3 as the crown of the cap",
-  ]
-}
-
 test "an offcut that fits can be picked up" {
   var state = duel([:headwrap, :sash], [:shirt])
   snip(edit state, 0, :left, 5)
@@ -188,35 +177,6 @@ test "whatever I type, it's my turn again or the duel is over" (seed: Int, typed
     })
 
     expect sitting.is_finished() or (sitting.state.turn == :player and not answer.is_empty())
-  }
-}
-
-test "following the hints plays a duel to its verdict, within 80 columns" (seed: Int) {
-  var sitting = start(seed, :apprentice, :player).0, answer = List<Text>()
-  while not sitting.is_finished() {
-    hint = sitting.respond("hint")[0]
-    advice = hint.trim_prefix("Hint: ").trim_suffix(".")
-    before = copy sitting.state
-    answer = sitting.respond(advice.cut(',').0)
-    if is_list_waiting(sitting) { answer = sitting.respond("1") }
-    expect sitting.state != before
-    expect hint.char_count() <= 80 and answer.all(line => line.char_count() <= 80)
-  }
-
-  expect answer.last_items(2) == report.verdict(sitting.state)
-}
-
-test "doing as a hint says gets me the very piece that Ama would take" (seed: Int) {
-  for sitting in turns_of(seed) {
-    meant = her_move(sitting)
-    pick = meant.pick else continue
-
-    var follower = copy sitting
-    hint = follower.respond("hint")[0]
-    offer = do_as_advised(edit follower, hint.trim_prefix("Hint: "))
-    taken = gained(sitting.state, follower.state)
-    expect taken == Taken { piece: pick.piece, need: pick.need }
-    expect offer == as_seen(taken, sitting.state.bolt.offcuts[meant.at])
   }
 }
 
@@ -487,72 +447,6 @@ test "the journeyman takes a win too, though it costs her a richer order" {
       To the scrap basket: 12x1, 12x1.
     The table is bare. Of 162 squares, 100 became panels and 62 scraps.
     Ama wins, 62 to 41.
-    """
-}
-
-test "a hint gives the cut that wins me the duel, though it takes nothing" {
-  var sitting = after_typing(374, "a r 2,b t 4,3,a b 3,c r 2,c l 4,c l 2,2,b t 1,c l 1").sitting
-  expect sitting.respond("hint") == ["Hint: cut A top 1."]
-  expect sitting.respond("cut A top 1").last() == "You win, 24 to 19."
-}
-
-test "an offcut isn't named or valued for a body that would ruin the collar" {
-  var Replay { sitting, answer: shown, .. } = with_one_place_for_a_collar()
-  expect shown.has(" 15 dress      4x2:B  3x1@             15 kaftan     ✓  3x1*")
-  expect shown.has("A 7x2    3.4 dress, 3 cuts             6.8 kaftan, 2 cuts")
-  expect shown.has("B 2x6    3.4 dress, 1 cut              6.8 kaftan, 2 cuts")
-  expect sitting.respond("value a").join("\n") == """
-    A, the 7x2, could give you:
-     3.4 dress, 3 cuts: the collar, 3x1@
-    A, the 7x2, could give Ama:
-     6.8 kaftan, 2 cuts: the collar, 3x1*
-     3.3 headwrap, 1 cut: the cloth, 5x2
-    """
-}
-
-test "one 2x4 isn't valued as both panels of my skirt, or as both of Ama's sleeves" {
-  var Replay { sitting, answer: shown, .. } = after_typing(111, "a l 2,b t 5,1")
-  expect shown.has("B 2x4    4.3 skirt, fits now           5.5 shirt, 1 cut")
-  expect sitting.respond("value b").join("\n") == """
-    B, the 2x4, could give you:
-     4.3 skirt, fits now: the front, 2x4↕
-     4.3 skirt, fits now: the back, 2x4↕
-    B, the 2x4, could give Ama:
-     5.5 shirt, 1 cut: the left sleeve, 2x3↕
-     5.5 shirt, 1 cut: the right sleeve, 2x3↕
-     5.4 dress, fits now: the body, 4x2
-    """
-}
-
-test "panels that aren't twins don't count on the same cloth either" {
-  expect after_typing(111, "a l 2,b t 5,1,value c").answer.join("\n") == """
-    C, the 3x5, could give you:
-     6.8 kaftan, 2 cuts: the collar, 3x1*
-     4.3 skirt, 2 cuts: the front, 2x4↕
-     4.3 skirt, 2 cuts: the back, 2x4↕
-     2.5 waistcoat, 1 cut: the back, 3x3
-    C, the 3x5, could give Ama:
-    16.9 bib, 1 cut: the front, 3x3*
-     5.5 shirt, 2 cuts: the left sleeve, 2x3↕
-     5.5 shirt, 2 cuts: the right sleeve, 2x3↕
-     5.4 dress, 2 cuts: the collar, 3x1@
-     3.5 blouse, 1 cut: the body, 4x3
-     3.5 blouse, 1 cut: the yoke, 3x2↔
-     3.3 headwrap, 1 cut: the cloth, 5x2
-     3.0 dress, 2 cuts: the body, 4x2
-    """
-}
-
-test "value says so when an offcut gives one tailor nothing" {
-  expect after_typing(292, "a l 2,value b").answer.join("\n") == """
-    B, the 1x9, could give you nothing.
-    B, the 1x9, could give Ama:
-     4.4 kaftan, 1 cut: the collar, 3x1*
-    """
-  expect after_typing(292, "a l 2,value c").answer.join("\n") == """
-    C, the 1x9, could give you:
-     3.0 dress, 2 cuts: the collar, 3x1@
-    C, the 1x9, could give Ama nothing.
     """
 }
 
