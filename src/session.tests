@@ -1,7 +1,8 @@
-// The helpers for typing into a session, and then the tests that are about no one command.
+// The helpers for typing into a session, and then the tests that are about no one command. The
+// others are in session_tests/, with a file for each command or subject.
 import ./bolt { Taken }
 import ./cloth { Piece, Side }
-import ./helpers { duel, play_and_tell, random_move, snip }
+import ./helpers { duel, snip }
 
 // Two levels show that the one that I chose is used. The master is too slow for so many duels.
 pub const quick_skills = [Skill.apprentice, Skill.journeyman]
