@@ -3,7 +3,7 @@ part game_proofs
 
 import ./bolt { Bolt, Taken, pieces_of }
 import ./cloth { Cut, Dimensions, Piece, frees_corner }
-import ./fitting { CutCount, Spot, holds, is_within, matches }
+import ./fitting { Spot, holds, is_within, matches }
 import ./layout { can_lay_out, can_lay_out_beside, can_supply, can_supply_beside }
 import ./orders { Deal, Garment, Need, Order, Panel, Tailor }
 
@@ -125,10 +125,6 @@ pub fn Game.leader(self) -> Tailor? {
   Tailor.all.first_where(tailor => @earned(tailor) > @earned(tailor.other()))
 }
 
-pub fn Game.cuts_needed(self, piece: Piece, need: Need) -> CutCount? {
-  fitting.cuts_needed(@deal.print, piece, need.panel.shape)
-}
-
 // This part of the piece would do for the panel, and the table could supply the rest of its order
 // beside it.
 pub spec fn Game.is_sound_place(self, place: Piece, piece: Piece, need: Need) -> Bool {
@@ -154,11 +150,7 @@ pub fn Game.rest_of_order(self, need: Need) -> List<Panel> {
     }
   }
 
-  Panel.all.filter(
-    panel => panel.garment == need.panel.garment
-      and panel != need.panel
-      and @wanted.has(Need { tailor: need.tailor, panel })
-  )
+  still_wanted(@wanted, need.order()).filter(panel => panel != need.panel)
 }
 
 pub fn Game.earned(self, tailor: Tailor) -> Int {
@@ -456,7 +448,7 @@ spec fn Game.would_finish(self, need: Need) -> Bool {
 fn Game.is_last_panel(self, need: Need) -> Bool {
   claim if @wanted.has(need) { result == @would_finish(need) }
 
-  @wanted.all(other => other == need or other.order() != need.order())
+  @rest_of_order(need).is_empty()
 }
 
 // Lists each garment once, with the highest fee first.
@@ -582,20 +574,21 @@ fn close_lost_orders(edit wanted: List<Need>, deal: Deal, bolt: Bolt) {
   claim every need in wanted { (old wanted).has(need) }
 
   prove every need in wanted {
-    can_lay_out(deal.print, bolt.offcuts, panels_for(wanted, need.order()))
+    can_lay_out(deal.print, bolt.offcuts, still_wanted(wanted, need.order()))
       == not is_lost(deal.print, bolt, need.order())
   } by {
-    prove panels_for(wanted, need.order()) == lacked_by(bolt.panels, need.order())
+    prove still_wanted(wanted, need.order()) == lacked_by(bolt.panels, need.order())
     scraps_are_no_help(deal.print, bolt, lacked_by(bolt.panels, need.order()))
   }
 
   lost = deal.orders.filter(
-    order => not can_lay_out(deal.print, bolt.offcuts, panels_for(wanted, order))
+    order => not can_lay_out(deal.print, bolt.offcuts, still_wanted(wanted, order))
   )
   wanted.retain(need => not lost.has(need.order()))
 }
 
-fn panels_for(wanted: [Need], order: Order) -> List<Panel> {
+// Lists the panels that an order still wants. There are none once it's sewn or lost.
+fn still_wanted(wanted: [Need], order: Order) -> List<Panel> {
   claim result.size <= layout.most_panels
 
   Panel.all.filter(
@@ -627,12 +620,8 @@ fn sweep_scraps(edit bolt: Bolt, print: [Spot], wanted: [Need]) {
     }
 
     piece = bolt.offcuts[at]
-    if not wanted.any(need => could_serve(print, piece, need)) { bolt.scrap(at) }
+    if wanted.all(need => fitting.cuts_needed(print, piece, need.panel.shape) is none) {
+      bolt.scrap(at)
+    }
   }
-}
-
-fn could_serve(print: [Spot], piece: Piece, need: Need) -> Bool {
-  claim result == holds(print, piece, need.panel.shape)
-
-  fitting.cuts_needed(print, piece, need.panel.shape) is not none
 }

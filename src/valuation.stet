@@ -133,7 +133,7 @@ fn fewest_cuts(state: Game, need: Need) -> CutCount {
       not fitting.holds(state.deal.print, seen, need.panel.shape)
     }
 
-    fewest = fitting.fewer(fewest, state.cuts_needed(piece, need))
+    fewest = fitting.fewer(fewest, fitting.cuts_needed(state.deal.print, piece, need.panel.shape))
   }
 
   fewest else panic("an order stays open only while each of its panels can be cut")
