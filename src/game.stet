@@ -2,9 +2,9 @@
 part game_proofs
 
 import ./bolt { Bolt, Taken, pieces_of }
-import ./cloth { Cut, Dimensions, Piece, frees_corner }
+import ./cloth { Cut, Piece }
 import ./fitting { Spot, holds, is_within, matches }
-import ./layout { can_lay_out, can_lay_out_beside, can_supply, can_supply_beside }
+import ./layout { can_lay_out, can_supply }
 import ./orders { Deal, Garment, Need, Order, Panel, Tailor }
 
 // A piece, and the panel that it's taken as.
@@ -12,9 +12,6 @@ pub data Pick { piece: Piece, need: Need }
 
 // One turn, which works on the offcut at index `at`. With no cut, the offcut is taken as it lies.
 pub data Move { at: Int, cut: Cut?, pick: Pick? }
-
-// The garments that a tailor could take a panel for in one turn, by whether it would be their last.
-pub data Chances { to_finish: List<Garment>, to_add_to: List<Garment> }
 
 pub type Refusal = no_such_piece | cut_misses | does_not_fit | must_take
 
@@ -59,11 +56,11 @@ spec fn is_wanted(deal: Deal, bolt: Bolt, need: Need) -> Bool {
     and not is_lost(deal.print, bolt, need.order())
 }
 
-spec fn is_held(panels: [Taken], need: Need) -> Bool {
+pub spec fn is_held(panels: [Taken], need: Need) -> Bool {
   any taken in panels { taken.need == need }
 }
 
-spec fn lacked_by(panels: [Taken], order: Order) -> [Panel] {
+pub spec fn lacked_by(panels: [Taken], order: Order) -> [Panel] {
   opaque
   Panel.all.filter(
     panel => panel.garment == order.garment
@@ -125,34 +122,6 @@ pub fn Game.leader(self) -> Tailor? {
   Tailor.all.first_where(tailor => @earned(tailor) > @earned(tailor.other()))
 }
 
-// This part of the piece would do for the panel, and the table could supply the rest of its order
-// beside it.
-pub spec fn Game.is_sound_place(self, place: Piece, piece: Piece, need: Need) -> Bool {
-  is_within(place, piece)
-    and matches(@deal.print, place, need.panel.shape)
-    and can_supply_beside(@deal.print, @bolt.offcuts, place, @rest_of_order(need))
-}
-
-// Says whether the rest of its order could still be cut, if this panel were taken from this place.
-pub fn Game.leaves_room(self, place: Piece, need: Need) -> Bool {
-  claim result == can_supply_beside(@deal.print, @bolt.offcuts, place, @rest_of_order(need))
-
-  can_lay_out_beside(@deal.print, @bolt.offcuts, place, @rest_of_order(need))
-}
-
-// Lists the other panels that this one's order still lacks.
-pub fn Game.rest_of_order(self, need: Need) -> List<Panel> {
-  claim result.size < layout.most_panels
-  claim if @wanted.has(need) {
-    every panel: Panel {
-      result.has(panel)
-        == (panel != need.panel and lacked_by(@bolt.panels, need.order()).has(panel))
-    }
-  }
-
-  still_wanted(@wanted, need.order()).filter(panel => panel != need.panel)
-}
-
 pub fn Game.earned(self, tailor: Tailor) -> Int {
   claim result == Garment.all.sum(garment => fee_due(@bolt.panels, tailor, garment))
 
@@ -181,13 +150,13 @@ pub spec fn Game.allows(self, move: Move) -> Bool {
 }
 
 // The tailor on turn wants this panel, and the piece would do for it.
-spec fn Game.may_take(self, piece: Piece, need: Need) -> Bool {
+pub spec fn Game.may_take(self, piece: Piece, need: Need) -> Bool {
   need.tailor == @turn and @wanted.has(need) and matches(@deal.print, piece, need.panel.shape)
 }
 
 // The two parts of a cut, or with no cut, the offcut as it lies. There are none if there's no such
 // offcut, or the cut misses it.
-spec fn parts_of(offcuts: [Piece], at: Int, cut: Cut?) -> [Piece] {
+pub spec fn parts_of(offcuts: [Piece], at: Int, cut: Cut?) -> [Piece] {
   offcut = offcuts.get(at) else return []
   line = cut else return [offcut]
   (strip, rest) = offcut.split(line) else return []
@@ -211,7 +180,7 @@ fn Game.picks(self, at: Int, cut: Cut?) -> List<Pick> {
   @picks_of(strip) + @picks_of(rest)
 }
 
-fn Game.picks_of(self, piece: Piece) -> List<Pick> {
+pub fn Game.picks_of(self, piece: Piece) -> List<Pick> {
   claim every pick: Pick {
     result.has(pick) == (pick.piece == piece and @may_take(piece, pick.need))
   }
@@ -269,28 +238,10 @@ pub fn Game.moves_for(self, at: Int, cut: Cut?) -> List<Move> {
   picks.map(pick => Move { at, cut, pick })
 }
 
-spec fn is_same_choice(a: Pick, b: Pick) -> Bool {
+pub spec fn is_same_choice(a: Pick, b: Pick) -> Bool {
   a.piece == b.piece
     and a.need.order() == b.need.order()
     and a.need.panel.shape == b.need.panel.shape
-}
-
-// Says whether the tailor on turn could cut an offcut to this size, and take that piece as a panel.
-pub fn Game.can_take_corner(self, at: Size, size: Dimensions) -> Bool {
-  proved require at < @bolt.offcuts.size
-
-  claim succeeds
-    and result == any move: Move {
-      move.at == at and frees_corner(@bolt.offcuts[at], move.cut, size) and @is_named_take(move)
-    }
-
-  offcut = @bolt.offcuts[at]
-  cut = offcut.cut_to(size) catch _ { return false }
-  corner = Piece { ..offcut, width: size.width, height: size.height }
-  prove parts_of(@bolt.offcuts, at, cut).first() == corner
-  picks = @picks_of(corner)
-  prove every pick in picks { @is_named_take(Move { at, cut, pick }) }
-  not picks.is_empty()
 }
 
 pub fn Game.moves(self) -> List<Move> {
@@ -309,157 +260,6 @@ pub fn Game.moves(self) -> List<Move> {
   }
 
   moves
-}
-
-// Lists the moves that give the tailor on turn a panel, by offcut and then by side. Each cut is
-// measured from the side where its panel lies.
-pub fn Game.takes(self) -> List<Move> {
-  claim succeeds and every move in result { @is_named_take(move) }
-
-  // No panel that could be taken is left out, unless its twin is listed.
-  claim if succeeds {
-    every move: Move {
-      if @allows(move) and move.pick is some(pick) { lists_take(result, move.at, pick) }
-    }
-  }
-
-  var takes = List<Move>()
-  for at in 0..@bolt.offcuts.size {
-    invariant every move: Move {
-      if move.at < at and @is_named_take(move) and move.pick is some(pick) {
-        lists_take(takes, move.at, pick)
-      }
-    }
-
-    takes += @takes_from(at)
-  }
-
-  prove every move: Move {
-    if @allows(move) and move.pick is some(pick) { lists_take(takes, move.at, pick) }
-  } by {
-    can_be_named(self, move)
-  }
-
-  takes
-}
-
-fn Game.takes_from(self, at: Size) -> List<Move> {
-  proved require at < @bolt.offcuts.size
-
-  claim succeeds and every move in result { @is_named_take(move) }
-  claim if succeeds {
-    every move: Move {
-      if move.at == at and @is_named_take(move) and move.pick is some(pick) {
-        lists_take(result, at, pick)
-      }
-    }
-  }
-
-  piece = @bolt.offcuts[at]
-  var takes = @moves_for(at, none) catch :does_not_fit { [] }
-  cuts = piece.cuts_from_each_side()
-  for done, cut in cuts {
-    invariant every move in takes { @is_named_take(move) }
-    invariant every move: Move {
-      if move.at == at
-          and @is_named_take(move)
-          and move.pick is some(pick)
-          and (move.cut is none or any line in cuts[..done] { move.cut == line }) {
-        lists_take(takes, at, pick)
-      }
-    }
-
-    (strip, _) = piece.split(cut) else panic("the cut is within the piece")
-    takes += @moves_for(at, cut).filter(move => move.pick?.piece == strip)
-  }
-
-  takes
-}
-
-// A legal move that takes the part on the side that its cut names, or else the whole offcut.
-spec fn Game.is_named_take(self, move: Move) -> Bool {
-  @allows(move)
-    and move.pick is some(pick)
-    and parts_of(@bolt.offcuts, move.at, move.cut).first() == pick.piece
-}
-
-spec fn lists_take(moves: [Move], at: Int, pick: Pick) -> Bool {
-  any move in moves {
-    move.at == at and move.pick is some(listed) and is_same_choice(listed, pick)
-  }
-}
-
-// What the tailor on turn could get, whether or not it would be wise.
-pub fn Game.chances(self) -> Chances {
-  // A garment is listed just when a legal move takes a panel for it, and in the right list.
-  claim succeeds and every garment: Garment {
-    result.to_finish.has(garment) == any need: Need {
-      need.panel.garment == garment and @can_take(need) and @would_finish(need)
-    }
-  }
-
-  claim succeeds and every garment: Garment {
-    result.to_add_to.has(garment) == any need: Need {
-      need.panel.garment == garment and @can_take(need) and not @would_finish(need)
-    }
-  }
-
-  in_reach = @in_reach()
-  last = in_reach.filter(need => @is_last_panel(need))
-  others = in_reach.filter(need => not @is_last_panel(need))
-  prove every need in last { @can_take(need) and @would_finish(need) }
-  prove every need in others { @can_take(need) and not @would_finish(need) }
-  prove every need: Need {
-    if @can_take(need) { @is_last_panel(need) == @would_finish(need) }
-  }
-
-  Chances { to_finish: garments_of(last), to_add_to: garments_of(others) }
-}
-
-// Lists the panels that the tailor on turn could take. One may stand for its twin.
-fn Game.in_reach(self) -> List<Need> {
-  claim succeeds and every need in result { @can_take(need) }
-  claim succeeds and every need: Need {
-    if @can_take(need) {
-      @wanted.has(need) and any listed in result { listed.order() == need.order() }
-    }
-  }
-
-  @takes().filter_map(move => move.pick?.need)
-}
-
-spec fn Game.can_take(self, need: Need) -> Bool {
-  opaque
-  any move: Move {
-    @allows(move) and move.pick is some(pick) and pick.need == need
-  }
-}
-
-// The tailor already holds every other panel of the garment.
-spec fn Game.would_finish(self, need: Need) -> Bool {
-  opaque
-  every panel: Panel {
-    if panel.garment == need.panel.garment and panel != need.panel {
-      is_held(@bolt.panels, Need { tailor: need.tailor, panel })
-    }
-  }
-}
-
-fn Game.is_last_panel(self, need: Need) -> Bool {
-  claim if @wanted.has(need) { result == @would_finish(need) }
-
-  @rest_of_order(need).is_empty()
-}
-
-// Lists each garment once, with the highest fee first.
-fn garments_of(needs: [Need]) -> List<Garment> {
-  claim every garment: Garment {
-    result.has(garment) == any need in needs { need.panel.garment == garment }
-  }
-
-  Garment.all
-    .filter(garment => needs.any(need => need.panel.garment == garment))
-    .sorted_by(garment => -garment.fee)
 }
 
 pub fn Game.play(edit self, move: Move) {
@@ -588,7 +388,7 @@ fn close_lost_orders(edit wanted: List<Need>, deal: Deal, bolt: Bolt) {
 }
 
 // Lists the panels that an order still wants. There are none once it's sewn or lost.
-fn still_wanted(wanted: [Need], order: Order) -> List<Panel> {
+pub fn still_wanted(wanted: [Need], order: Order) -> List<Panel> {
   claim result.size <= layout.most_panels
 
   Panel.all.filter(

@@ -126,24 +126,3 @@ proof fn counts_carry_over(after: [Piece], before: [Piece], extra: [Piece], all:
 
   claim is_permutation(after + extra, all)
 }
-
-// The far part of a cut is the near part of the same cut, measured from the opposite side.
-proof fn can_be_named(game: Game, move: Move) {
-  claim if game.allows(move) and move.pick is not none {
-    game.is_named_take(move) or game.is_named_take(from_far_side(game, move))
-  }
-}
-
-spec fn from_far_side(game: Game, move: Move) -> Move {
-  offcut = game.bolt.offcuts.get(move.at) else return move
-  cut = move.cut else return move
-  if not (0 < cut.depth < offcut.extent(cut.side)) { return move }
-  side: cloth.Side = match cut.side {
-    :left => :right
-    :right => :left
-    :top => :bottom
-    :bottom => :top
-  }
-
-  Move { ..move, cut: Cut { side, depth: offcut.extent(side) - cut.depth } }
-}

@@ -6,6 +6,7 @@ import ./fitting { CutCount, Shape }
 import ./game { Game, Move, Pick }
 import ./orders { Garment, Need, Order, Tailor }
 import ./picture { label }
+import ./planning
 import ./valuation { Appraisal, cents_per_coin }
 
 // The table and both order books.
@@ -111,7 +112,7 @@ fn distance_text(cuts: CutCount) -> Text {
 
 // Lists the moves that would give the player a panel, with the richest order's first.
 pub fn takes(state: Game) -> List<Text> {
-  var moves = state.takes()
+  var moves = planning.takes(state)
   if moves.is_empty() { return ["No move would give you a panel now."] }
 
   // The sort is stable, so each panel's moves stay in order of offcut and side.
@@ -123,7 +124,7 @@ pub fn takes(state: Game) -> List<Text> {
   var lines = List<Text>()
   for move in moves {
     lines.push(advice(state, move))
-    if move.pick is some(Pick { piece, need }) and not state.leaves_room(piece, need) {
+    if move.pick is some(Pick { piece, need }) and not planning.leaves_room(state, piece, need) {
       lines.push("  But then the {need.panel.garment.name} couldn't be finished.")
     }
   }
@@ -214,7 +215,7 @@ fn outlook(state: Game) -> List<Text> {
     return ["  The duel would end: you {state.earned(:player)}, Ama {state.earned(:rival)}."]
   }
 
-  chances = state.chances()
+  chances = planning.chances(state)
   lines =
     chance_line("finish", chances.to_finish) + chance_line("take a panel for", chances.to_add_to)
   if lines.is_empty() { ["  Ama could then take nothing."] } else { lines }

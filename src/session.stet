@@ -6,6 +6,7 @@ import ./commands { Command, Request, TypedSize }
 import ./game { Game, Move, Pick, most_turns, turns_left }
 import ./orders { Tailor }
 import ./picture { label }
+import ./planning
 import ./report
 import ./rival { Skill }
 
@@ -244,7 +245,7 @@ fn Session.cut_for(self, name: Str, typed: TypedSize) -> Cut? {
     }
 
     turned = Dimensions { width: size.height, height: size.width }
-    if @state.can_take_corner(at, turned) {
+    if planning.can_take_corner(@state, at, turned) {
       answer.push("Turned, it would give you a panel: cut {name} {turned.width}x{turned.height}.")
     }
 

@@ -7,6 +7,7 @@ import ./fitting { CutCount, Place, sides_to_cut }
 import ./game { Game }
 import ./layout
 import ./orders { Need, Order, Tailor }
+import ./planning { is_sound_place, leaves_room, rest_of_order }
 
 // Worth is counted in hundredths of a coin.
 pub const cents_per_coin = 100
@@ -40,30 +41,30 @@ pub fn use_for(state: Game, piece: Piece, need: Need) -> Appraisal? {
   // An offcut is never valued for a panel that it can't give without losing the order.
   claim if result is some(use) {
     use.need == need and any place: Piece {
-      state.is_sound_place(place, piece, need) and sides_to_cut(place, piece) == use.cuts
+      is_sound_place(state, place, piece, need) and sides_to_cut(place, piece) == use.cuts
     }
   }
 
   // No place that keeps the order is overlooked, and none is fewer cuts away.
   claim every place: Piece {
-    if state.is_sound_place(place, piece, need) {
+    if is_sound_place(state, place, piece, need) {
       result is some(use) and use.cuts <= sides_to_cut(place, piece)
     }
   }
 
   places = fitting.places_in(state.deal.print, piece, need.panel.shape)
   prove every rect: Piece {
-    if state.is_sound_place(rect, piece, need) {
+    if is_sound_place(state, rect, piece, need) {
       places.has(Place { rect, cuts: sides_to_cut(rect, piece) })
     }
   }
 
   for cuts in 0..5 {
     invariant every place in places {
-      place.cuts >= cuts or not state.leaves_room(place.rect, need)
+      place.cuts >= cuts or not leaves_room(state, place.rect, need)
     }
 
-    nearest = places.filter(place => place.cuts == cuts and state.leaves_room(place.rect, need))
+    nearest = places.filter(place => place.cuts == cuts and leaves_room(state, place.rect, need))
     if not nearest.is_empty() {
       return Appraisal { need, cuts, cents: best_worth(state, need, nearest) }
     }
@@ -79,7 +80,7 @@ fn best_worth(state: Game, need: Need, places: [Place]) -> Int {
 
   fee = need.panel.garment.fee * cents_per_coin
   var worths = places.map(place => reduced(fee, place.cuts))
-  for panel in state.rest_of_order(need) {
+  for panel in rest_of_order(state, need) {
     sources =
       state.bolt.offcuts.flat_map(piece => fitting.places_in(state.deal.print, piece, panel.shape))
     for at, place in places {
