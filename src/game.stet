@@ -1,4 +1,7 @@
 // The rules of the duel: what a tailor may do in a turn, and what it earns.
+//
+// `Game.allows` states the rule for a turn, and `Game.play` carries it out. After those come the
+// lists of legal moves, the score, and the tidying up that ends each turn.
 part game_proofs
 
 import ./bolt { Bolt, Taken, pieces_of }
@@ -97,48 +100,6 @@ pub fn Game.new(take deal: Deal, first: Tailor) -> Game {
   Game { deal: Frozen.of(deal), bolt, wanted, turn: first }
 }
 
-pub fn Game.has_panel(self, need: Need) -> Bool { @bolt.panels.any(taken => taken.need == need) }
-
-pub fn Game.is_sewn(self, order: Order) -> Bool {
-  Panel.all.all(
-    panel => panel.garment != order.garment or @has_panel(Need { tailor: order.tailor, panel })
-  )
-}
-
-pub fn Game.is_open(self, order: Order) -> Bool { @wanted.any(need => need.order() == order) }
-
-pub fn Game.is_over(self) -> Bool {
-  // The duel goes on for just as long as an order is open.
-  claim result == @wanted.is_empty()
-
-  @bolt.offcuts.is_empty()
-}
-
-// Returns the tailor who has earned more, or none if they're level.
-pub fn Game.leader(self) -> Tailor? {
-  claim (result == :player) == (@earned(:player) > @earned(:rival))
-  claim (result == :rival) == (@earned(:rival) > @earned(:player))
-
-  Tailor.all.first_where(tailor => @earned(tailor) > @earned(tailor.other()))
-}
-
-pub fn Game.earned(self, tailor: Tailor) -> Int {
-  claim result == Garment.all.sum(garment => fee_due(@bolt.panels, tailor, garment))
-
-  Garment.all.sum(garment => if @is_sewn(Order { tailor, garment }) { garment.fee } else { 0 })
-}
-
-// A garment pays all of its fee if this tailor holds every one of its panels, and otherwise
-// nothing.
-spec fn fee_due(panels: [Taken], tailor: Tailor, garment: Garment) -> Int {
-  lacks_one = any panel in Panel.all {
-    panel.garment == garment
-      and every taken in panels { taken.need.tailor != tailor or taken.need.panel != panel }
-  }
-
-  if lacks_one { 0 } else { garment.fee }
-}
-
 // The rule for a turn. It makes a cut or picks up an offcut, and has to take a panel if it can.
 pub spec fn Game.allows(self, move: Move) -> Bool {
   parts = parts_of(@bolt.offcuts, move.at, move.cut)
@@ -161,105 +122,6 @@ pub spec fn parts_of(offcuts: [Piece], at: Int, cut: Cut?) -> [Piece] {
   line = cut else return [offcut]
   (strip, rest) = offcut.split(line) else return []
   [strip, rest]
-}
-
-// Lists what the tailor on turn could take after this cut, or with no cut, as the offcut lies.
-// Where a piece would do for twin panels, such as two sleeves, both are listed.
-fn Game.picks(self, at: Int, cut: Cut?) -> List<Pick> {
-  spec parts = parts_of(@bolt.offcuts, at, cut)
-  claim fails == parts.is_empty()
-  claim if succeeds {
-    every pick: Pick {
-      result.has(pick) == (parts.has(pick.piece) and @may_take(pick.piece, pick.need))
-    }
-  }
-
-  piece = @bolt.offcuts.get(at) else fail Refusal.no_such_piece
-  line = cut else return @picks_of(piece)
-  (strip, rest) = piece.split(line) else fail Refusal.cut_misses
-  @picks_of(strip) + @picks_of(rest)
-}
-
-pub fn Game.picks_of(self, piece: Piece) -> List<Pick> {
-  claim every pick: Pick {
-    result.has(pick) == (pick.piece == piece and @may_take(piece, pick.need))
-  }
-
-  @wanted
-    .filter(need => need.tailor == @turn and fitting.fits(@deal.print, piece, need.panel.shape))
-    .map(need => Pick { piece, need })
-}
-
-// Lists the turns that begin with this cut, or with no cut. There's more than one if the tailor has
-// a choice of what to take.
-pub fn Game.moves_for(self, at: Int, cut: Cut?) -> List<Move> {
-  // It's refused only if no legal turn begins this way, and it gives the true reason.
-  claim if fails {
-    every pick: Pick? { not @allows(Move { at, cut, pick }) }
-  }
-
-  claim if not (0 <= at < @bolt.offcuts.size) {
-    fails :no_such_piece
-  } else if cut is none {
-    succeeds or fails :does_not_fit
-  } else if parts_of(@bolt.offcuts, at, cut).is_empty() {
-    fails :cut_misses
-  } else {
-    succeeds
-  }
-
-  claim terminates
-  claim never panics
-
-  claim if succeeds {
-    not result.is_empty() and every move in result {
-      move.at == at
-        and move.cut == cut
-        and @allows(move)
-        and (result.size == 1 or move.pick is not none)
-    }
-  }
-
-  // Nothing that could be taken is left out, unless its twin is listed.
-  claim every pick: Pick {
-    if succeeds and @allows(Move { at, cut, pick }) {
-      any move in result { move.pick is some(listed) and is_same_choice(listed, pick) }
-    }
-  }
-
-  var picks = @picks(at, cut)
-  if picks.is_empty() {
-    if cut is none { fail Refusal.does_not_fit }
-    return [Move { at, cut, pick: none }]
-  }
-
-  // Twin panels aren't a real choice.
-  picks.dedup_by(pick => (pick.piece, pick.need.panel.garment, pick.need.panel.shape))
-  picks.map(pick => Move { at, cut, pick })
-}
-
-pub spec fn is_same_choice(a: Pick, b: Pick) -> Bool {
-  a.piece == b.piece
-    and a.need.order() == b.need.order()
-    and a.need.panel.shape == b.need.panel.shape
-}
-
-pub fn Game.moves(self) -> List<Move> {
-  // An unfinished duel always has a move.
-  claim succeeds and result.is_empty() == @is_over()
-  claim if succeeds {
-    every move in result { @allows(move) }
-  }
-
-  claim never panics
-
-  var moves = List<Move>()
-  for at, piece in @bolt.offcuts {
-    moves += @moves_for(at, none) catch :does_not_fit { [] }
-    for cut in piece.cuts() { moves += @moves_for(at, cut) }
-  }
-
-  moves
 }
 
 pub fn Game.play(edit self, move: Move) {
@@ -341,6 +203,147 @@ pub fn Game.play(edit self, move: Move) {
 pub spec fn turns_left(offcuts: [Piece]) -> Int { offcuts.sum(piece => 2 * piece.area() - 1) }
 
 pub const most_turns = 2 * cloth.bolt_width * cloth.bolt_height - 1
+
+pub fn Game.moves(self) -> List<Move> {
+  // An unfinished duel always has a move.
+  claim succeeds and result.is_empty() == @is_over()
+  claim if succeeds {
+    every move in result { @allows(move) }
+  }
+
+  claim never panics
+
+  var moves = List<Move>()
+  for at, piece in @bolt.offcuts {
+    moves += @moves_for(at, none) catch :does_not_fit { [] }
+    for cut in piece.cuts() { moves += @moves_for(at, cut) }
+  }
+
+  moves
+}
+
+// Lists the turns that begin with this cut, or with no cut. There's more than one if the tailor has
+// a choice of what to take.
+pub fn Game.moves_for(self, at: Int, cut: Cut?) -> List<Move> {
+  // It's refused only if no legal turn begins this way, and it gives the true reason.
+  claim if fails {
+    every pick: Pick? { not @allows(Move { at, cut, pick }) }
+  }
+
+  claim if not (0 <= at < @bolt.offcuts.size) {
+    fails :no_such_piece
+  } else if cut is none {
+    succeeds or fails :does_not_fit
+  } else if parts_of(@bolt.offcuts, at, cut).is_empty() {
+    fails :cut_misses
+  } else {
+    succeeds
+  }
+
+  claim terminates
+  claim never panics
+
+  claim if succeeds {
+    not result.is_empty() and every move in result {
+      move.at == at
+        and move.cut == cut
+        and @allows(move)
+        and (result.size == 1 or move.pick is not none)
+    }
+  }
+
+  // Nothing that could be taken is left out, unless its twin is listed.
+  claim every pick: Pick {
+    if succeeds and @allows(Move { at, cut, pick }) {
+      any move in result { move.pick is some(listed) and is_same_choice(listed, pick) }
+    }
+  }
+
+  var picks = @picks(at, cut)
+  if picks.is_empty() {
+    if cut is none { fail Refusal.does_not_fit }
+    return [Move { at, cut, pick: none }]
+  }
+
+  // Twin panels aren't a real choice.
+  picks.dedup_by(pick => (pick.piece, pick.need.panel.garment, pick.need.panel.shape))
+  picks.map(pick => Move { at, cut, pick })
+}
+
+pub spec fn is_same_choice(a: Pick, b: Pick) -> Bool {
+  a.piece == b.piece
+    and a.need.order() == b.need.order()
+    and a.need.panel.shape == b.need.panel.shape
+}
+
+// Lists what the tailor on turn could take after this cut, or with no cut, as the offcut lies.
+// Where a piece would do for twin panels, such as two sleeves, both are listed.
+fn Game.picks(self, at: Int, cut: Cut?) -> List<Pick> {
+  spec parts = parts_of(@bolt.offcuts, at, cut)
+  claim fails == parts.is_empty()
+  claim if succeeds {
+    every pick: Pick {
+      result.has(pick) == (parts.has(pick.piece) and @may_take(pick.piece, pick.need))
+    }
+  }
+
+  piece = @bolt.offcuts.get(at) else fail Refusal.no_such_piece
+  line = cut else return @picks_of(piece)
+  (strip, rest) = piece.split(line) else fail Refusal.cut_misses
+  @picks_of(strip) + @picks_of(rest)
+}
+
+pub fn Game.picks_of(self, piece: Piece) -> List<Pick> {
+  claim every pick: Pick {
+    result.has(pick) == (pick.piece == piece and @may_take(piece, pick.need))
+  }
+
+  @wanted
+    .filter(need => need.tailor == @turn and fitting.fits(@deal.print, piece, need.panel.shape))
+    .map(need => Pick { piece, need })
+}
+
+pub fn Game.has_panel(self, need: Need) -> Bool { @bolt.panels.any(taken => taken.need == need) }
+
+pub fn Game.is_sewn(self, order: Order) -> Bool {
+  Panel.all.all(
+    panel => panel.garment != order.garment or @has_panel(Need { tailor: order.tailor, panel })
+  )
+}
+
+pub fn Game.is_open(self, order: Order) -> Bool { @wanted.any(need => need.order() == order) }
+
+pub fn Game.is_over(self) -> Bool {
+  // The duel goes on for just as long as an order is open.
+  claim result == @wanted.is_empty()
+
+  @bolt.offcuts.is_empty()
+}
+
+// Returns the tailor who has earned more, or none if they're level.
+pub fn Game.leader(self) -> Tailor? {
+  claim (result == :player) == (@earned(:player) > @earned(:rival))
+  claim (result == :rival) == (@earned(:rival) > @earned(:player))
+
+  Tailor.all.first_where(tailor => @earned(tailor) > @earned(tailor.other()))
+}
+
+pub fn Game.earned(self, tailor: Tailor) -> Int {
+  claim result == Garment.all.sum(garment => fee_due(@bolt.panels, tailor, garment))
+
+  Garment.all.sum(garment => if @is_sewn(Order { tailor, garment }) { garment.fee } else { 0 })
+}
+
+// A garment pays all of its fee if this tailor holds every one of its panels, and otherwise
+// nothing.
+spec fn fee_due(panels: [Taken], tailor: Tailor, garment: Garment) -> Int {
+  lacks_one = any panel in Panel.all {
+    panel.garment == garment
+      and every taken in panels { taken.need.tailor != tailor or taken.need.panel != panel }
+  }
+
+  if lacks_one { 0 } else { garment.fee }
+}
 
 // Closes the orders that can't be finished any more, and then clears away what's of no use.
 fn tidy_up(edit bolt: Bolt, edit wanted: List<Need>, deal: Deal) {
