@@ -145,7 +145,7 @@ pub fn chances(state: Game) -> Chances {
 
   needs = in_reach(state)
   last = needs.filter(need => is_last_panel(state, need))
-  others = needs.filter(need => not is_last_panel(state, need))
+  others = needs.filter(need => not last.has(need))
   prove every need in last { can_take(state, need) and would_finish(state, need) }
   prove every need in others { can_take(state, need) and not would_finish(state, need) }
   prove every need: Need {
@@ -155,7 +155,7 @@ pub fn chances(state: Game) -> Chances {
   Chances { to_finish: garments_of(last), to_add_to: garments_of(others) }
 }
 
-// Lists the panels that the tailor on turn could take. One may stand for its twin.
+// Lists the panels that the tailor on turn could take, each once. One may stand for its twin.
 fn in_reach(state: Game) -> List<Need> {
   claim succeeds and every need in result { can_take(state, need) }
   claim succeeds and every need: Need {
@@ -164,7 +164,8 @@ fn in_reach(state: Game) -> List<Need> {
     }
   }
 
-  takes(state).filter_map(move => move.pick?.need)
+  needs = takes(state).filter_map(move => move.pick?.need)
+  state.wanted.filter(need => needs.has(need))
 }
 
 spec fn can_take(state: Game, need: Need) -> Bool {
@@ -227,5 +228,7 @@ pub fn rest_of_order(state: Game, need: Need) -> List<Panel> {
     }
   }
 
-  still_wanted(state.wanted, need.order()).filter(panel => panel != need.panel)
+  var rest = still_wanted(state.wanted, need.order())
+  rest.retain(panel => panel != need.panel)
+  rest
 }
