@@ -1,12 +1,13 @@
 // The words that the player reads about a duel: the order books, the offcuts and each turn.
 import unicode/wrapping
-import ./cloth { Cut, Piece, bolt_height, bolt_width }
-import ./commands
+import ./cloth { Cut, Dimensions, Misfit, Piece, bolt_height, bolt_width }
+import ./commands { TypedSize }
 import ./fitting { CutCount, Shape }
 import ./game { Game, Move, Pick }
 import ./orders { Garment, Need, Order, Tailor }
 import ./picture { label }
 import ./planning
+import ./requests { Refused }
 import ./valuation { Appraisal, cents_per_coin }
 
 // The table and both order books.
@@ -141,7 +142,7 @@ pub fn advice(state: Game, move: Move) -> Text {
 
 // Names a pick that's still to be made from this offcut. Two halves have the same size, so it
 // says which one is meant.
-pub fn offer_text(pick: Pick, offcut: Piece) -> Text {
+fn offer_text(pick: Pick, offcut: Piece) -> Text {
   half = if offcut.which_half(pick.piece) is some(side) { "{side.name} " } else { "" }
   "the {half}{pick_text(pick)}"
 }
@@ -259,6 +260,50 @@ pub fn verdict(state: Game, moves_taken_back: Int = 0) -> List<Text> {
     some(:rival) => "Ama wins, {hers} to {mine}."
     none => "It's a draw, at {mine} each."
   })
+
+  lines
+}
+
+// Asks for a move, or for one of these choices if a list is waiting.
+pub fn prompt(state: Game, choices: [Move]) -> Text {
+  if choices.is_empty() { return "Your cut?" }
+  var text = "Which will you take? Type its number, or make a different cut."
+  for index, move in choices {
+    pick = move.pick else panic("a choice is always between picks")
+    text.add("\n  {index + 1}. {offer_text(pick, state.bolt.offcuts[move.at])}")
+  }
+
+  text
+}
+
+// Tells why a request was refused.
+pub fn refusal(state: Game, choices: [Move], refused: Refused) -> List<Text> {
+  match refused {
+    :no_such_offcut(name) => ["There's no offcut {name} on the table."]
+    :no_such_choice(number) => ["There's no choice {number}.", prompt(state, choices)]
+    :cut_misses(at) => [
+      offcut_is(state, at, "so that cut would miss it. Leave some cloth on both sides."),
+    ]
+    :does_not_fit(at) => [offcut_is(state, at, "and doesn't fit any of your orders as it lies.")]
+    :bad_size(at, typed, misfit) => size_refusal(state, at, typed, misfit)
+  }
+}
+
+fn offcut_is(state: Game, at: Size, trouble: Str) -> Text {
+  "{label(at)} is {state.bolt.offcuts[at].size_text()}, {trouble}"
+}
+
+fn size_refusal(state: Game, at: Size, typed: TypedSize, misfit: Misfit) -> List<Text> {
+  (name, offcut) = (label(at), state.bolt.offcuts[at])
+  var lines: List<Text> = ["{name} is {offcut.size_text()}, so it can't be cut to {typed.text}."]
+  if misfit is :needs_two_cuts {
+    lines.push("A cut runs right across, so keep the whole width or the whole height.")
+  }
+
+  turned = typed.dimensions.map(size => Dimensions { width: size.height, height: size.width })
+  if turned is some(size) and planning.can_take_corner(state, at, size) {
+    lines.push("Turned, it would give you a panel: cut {name} {size.width}x{size.height}.")
+  }
 
   lines
 }

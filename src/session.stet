@@ -1,13 +1,11 @@
 // One sitting at the table: answers each of the player's lines, and plays Ama's turns.
 import random
 import ./bolt { Taken }
-import ./cloth { Cut, Dimensions }
-import ./commands { Command, Request, TypedSize }
+import ./commands { Command }
 import ./game { Game, Move, Pick, most_turns, turns_left }
 import ./orders { Tailor }
-import ./picture { label }
-import ./planning
 import ./report
+import ./requests { could_mean }
 import ./rival { Skill }
 
 const rules = """
@@ -118,18 +116,19 @@ pub fn Session.respond(edit self, line: Str) -> List<Text> {
   claim before Session.preview(sitting, moves) {
     identical(sitting, old self)
       and asked is some(:preview(request))
-      and every move in moves { sitting.could_mean(request, move) }
+      and every move in moves { could_mean(sitting.state, sitting.choices, request, move) }
   }
 
   // A line leads to the same moves, in the same order, whether it's tried or played.
   claim before Session.preview(sitting, moves) {
-    asked is some(:preview(request)) and moves == sitting.moves_for(request)
+    asked is some(:preview(request))
+      and moves == requests.moves_for(sitting.state, sitting.choices, request)
   }
 
   claim before Session.play_or_ask(sitting, moves) {
     identical(sitting, old self)
       and asked is some(:play(request))
-      and moves == sitting.moves_for(request)
+      and moves == requests.moves_for(sitting.state, sitting.choices, request)
   }
 
   // These answer at once, since they never wait for Ama's search.
@@ -138,16 +137,20 @@ pub fn Session.respond(edit self, line: Str) -> List<Text> {
   command =
     commands.parse(line) else return ["That isn't a command. Try \"cut A left 3\", or \"help\"."]
 
-  match command {
-    :play(request) => @play_or_ask(@moves_for(request) catch refused { return refused.answer })
-    :preview(request) => @preview(@moves_for(request) catch refused { return refused.answer })
-    :value(name) => report.uses(@state, @find(name) else return no_such_offcut(name))
+  @obey(command) catch requests.Refused(refused) { report.refusal(@state, @choices, refused) }
+}
+
+fn Session.obey(edit self, take command: Command) -> List<Text> {
+  match take command {
+    :play(request) => @play_or_ask(requests.moves_for(@state, @choices, request))
+    :preview(request) => @preview(requests.moves_for(@state, @choices, request))
+    :value(name) => report.uses(@state, requests.offcut_named(@state, name))
     :cuts => report.takes(@state)
     :undo => @undo()
     :hint => [@hint()]
     :look => @show([])
     :help => [rules, "", commands.summary]
-    :blank => [@prompt()]
+    :blank => [report.prompt(@state, @choices)]
     :quit => {
       @has_quit = true
       []
@@ -156,19 +159,7 @@ pub fn Session.respond(edit self, line: Str) -> List<Text> {
 }
 
 spec fn Session.is_asked_for(self, command: Command?, move: Move) -> Bool {
-  command is some(:play(request)) and @could_mean(request, move)
-}
-
-// This is a legal move, and one that the request could mean.
-spec fn Session.could_mean(self, request: Request, move: Move) -> Bool {
-  @state.allows(move) and match request {
-    :cut(name, cut) => @find(name) == move.at and move.cut == cut
-    :cut_to(name, typed) => @find(name) == move.at
-      and typed.dimensions is some(size)
-      and cloth.frees_corner(@state.bolt.offcuts[move.at], move.cut, size)
-    :pick_up(name) => @find(name) == move.at and move.cut is none
-    :choose(number) => @choices.get(number - 1) == move
-  }
+  command is some(:play(request)) and could_mean(@state, @choices, request, move)
 }
 
 // One more move stands, and its checkpoint has the table and the generator from before it.
@@ -199,73 +190,6 @@ spec fn has_gained(before: Game, after: Game, pick: Pick) -> Bool {
   )
 }
 
-fn Session.find(self, name: Str) -> Size? {
-  claim if result is some(at) { at < @state.bolt.offcuts.size and label(at) == name }
-  claim if result is none {
-    every at in 0..@state.bolt.offcuts.size { label(at) != name }
-  }
-
-  // The claims on `respond` assume that this returns. `label` recurses once for each letter.
-  claim terminates
-  claim never panics except ["deep recursion"]
-
-  for at in 0..@state.bolt.offcuts.size {
-    if label(at) == name { return at }
-  }
-
-  none
-}
-
-fn no_such_offcut(name: Str) -> List<Text> { ["There's no offcut {name} on the table."] }
-
-// The request names no legal move, and this is what the player is told.
-type Refused { answer: List<Text> }
-
-// Lists the moves that a request could mean. There are several if it leaves a choice of what to
-// take.
-fn Session.moves_for(self, request: Request) -> List<Move> {
-  match request {
-    :cut(name, cut) => @moves_on(name, cut)
-    :cut_to(name, size) => @moves_on(name, @cut_for(name, size))
-    :pick_up(name) => @moves_on(name, none)
-    :choose(number) if 1 <= number <= @choices.size => [@choices[number - 1]]
-    :choose(number) => fail Refused { answer: ["There's no choice {number}.", @prompt()] }
-  }
-}
-
-// Returns the cut that a size stands for, or none if it's the offcut's own size.
-fn Session.cut_for(self, name: Str, typed: TypedSize) -> Cut? {
-  at = @find(name) else fail Refused { answer: no_such_offcut(name) }
-  offcut = @state.bolt.offcuts[at]
-  var answer: List<Text> = ["{name} is {offcut.size_text()}, so it can't be cut to {typed.text}."]
-  size = typed.dimensions else fail Refused { answer }
-  offcut.cut_to(size) catch misfit {
-    if misfit is :needs_two_cuts {
-      answer.push("A cut runs right across, so keep the whole width or the whole height.")
-    }
-
-    turned = Dimensions { width: size.height, height: size.width }
-    if planning.can_take_corner(@state, at, turned) {
-      answer.push("Turned, it would give you a panel: cut {name} {turned.width}x{turned.height}.")
-    }
-
-    fail Refused { answer }
-  }
-}
-
-fn Session.moves_on(self, name: Str, cut: Cut?) -> List<Move> {
-  at = @find(name) else fail Refused { answer: no_such_offcut(name) }
-  @state.moves_for(at, cut) catch refusal {
-    reason = match refusal {
-      :cut_misses => "so that cut would miss it. Leave some cloth on both sides."
-      :does_not_fit => "and doesn't fit any of your orders as it lies."
-      :no_such_piece | :must_take => panic("the offcut was found, and no pick was named")
-    }
-
-    fail Refused { answer: ["{name} is {@state.bolt.offcuts[at].size_text()}, {reason}"] }
-  }
-}
-
 // Plays the move if there's just one, and otherwise asks which to play.
 fn Session.play_or_ask(edit self, take moves: List<Move>) -> List<Text> {
   proved require every move in moves {
@@ -274,7 +198,7 @@ fn Session.play_or_ask(edit self, take moves: List<Move>) -> List<Text> {
 
   if moves is [only] { return @play_round(only) }
   @choices = moves
-  [@prompt()]
+  [report.prompt(@state, @choices)]
 }
 
 // Tells what each of these moves would do, by playing it on a copy. They all make the same cut.
@@ -297,7 +221,7 @@ fn Session.preview(self, moves: [Move]) -> List<Text> {
 fn Session.undo(edit self) -> List<Text> {
   if not @choices.is_empty() {
     @choices.clear()
-    return ["You put that cut aside.", @prompt()]
+    return ["You put that cut aside.", report.prompt(@state, @choices)]
   }
 
   Checkpoint { state, rng } = @earlier.pop() else return ["There's no move to take back."]
@@ -377,19 +301,8 @@ fn Session.show(self, news: [Text]) -> List<Text> {
   if @state.is_over() {
     lines += report.verdict(@state, @moves_taken_back)
   } else {
-    lines.push(@prompt())
+    lines.push(report.prompt(@state, @choices))
   }
 
   lines
-}
-
-fn Session.prompt(self) -> Text {
-  if @choices.is_empty() { return "Your cut?" }
-  var text = "Which will you take? Type its number, or make a different cut."
-  for index, move in @choices {
-    pick = move.pick else panic("a choice is always between picks")
-    text.add("\n  {index + 1}. {report.offer_text(pick, @state.bolt.offcuts[move.at])}")
-  }
-
-  text
 }

@@ -3,6 +3,7 @@
 import ./bolt { Taken }
 import ./cloth { Piece, Side }
 import ./helpers { duel, snip }
+import ./picture { label }
 
 // Two levels show that the one that I chose is used. The master is too slow for so many duels.
 pub const quick_skills = [Skill.apprentice, Skill.journeyman]
@@ -100,7 +101,9 @@ pub fn choices_after(edit sitting: Session, cut: Str) -> List<Text> {
 
 // Returns what each line of the list offers, without its number.
 pub fn offers(sitting: Session) -> List<Text> {
-  sitting.prompt().lines()[1..].map(line => "{line.cut_text(". ").1 else panic("no number")}")
+  report.prompt(sitting.state, sitting.choices)
+    .lines()[1..]
+    .map(line => "{line.cut_text(". ").1 else panic("no number")}")
 }
 
 pub fn is_list_waiting(sitting: Session) -> Bool { not sitting.choices.is_empty() }
