@@ -1,4 +1,4 @@
-// Reads a line that the player typed.
+// Reads a line that the player typed, and spells a move so that it reads back.
 import ./cloth { Cut, Dimensions, Side }
 
 // An offcut is named by its label, in capitals. Whether there is such an offcut isn't known here.
@@ -24,20 +24,6 @@ pub type Request =
 // A size may have any number of digits. If a side is too long for an Int, there's only the text to
 // refuse it by.
 pub data TypedSize { text: Text, dimensions: Dimensions? }
-
-pub const summary = """
-  Commands (a side may be just its first letter, and "cut" may be left out):
-    cut A left 3   cut a strip 3 deep off offcut A's left, right, top or bottom
-    cut B 6x2      cut a piece 6 wide and 2 high from offcut B's top left corner
-    take B         pick up an offcut that fits as it lies, in place of a cut
-    value B        list all that an offcut could give to each order book
-    cuts           list the moves that would give you a panel now
-    try A left 3   see what a move would do, and what Ama could take next
-    undo           take back your last move, and Ama's reply
-    hint           ask what Ama would do in your place
-    look           show the table again
-    help, quit
-  """
 
 // Two letters can label every square of the bolt. A line that starts with a longer word, such as
 // "cut left 3", isn't the short form of a cut.

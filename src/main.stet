@@ -1,5 +1,6 @@
 import cli
 import io
+import ./report
 import ./rival { Skill }
 import ./session
 
@@ -33,9 +34,7 @@ fn main() -> u8 {
     print_all(sitting.respond(line.utf8_lossy()))
   }
 
-  if not sitting.state.is_over() {
-    Console.print("You put down your shears, and leave the duel unfinished.")
-  }
+  if not sitting.state.is_over() { Console.print(report.left_unfinished) }
 
   0
 }

@@ -1,4 +1,9 @@
-// The words that the player reads about a duel: the order books, the offcuts and each turn.
+// Every sentence that the player reads in a duel is worded here, and no other module has any. This
+// one changes nothing. It has the picture drawn by picture.stet, and a move spelled by
+// commands.stet.
+//
+// First come the help and the fixed answers, then the table, the advice, the turns and the verdict,
+// and last the prompt and the refusals.
 import unicode/wrapping
 import ./cloth { Cut, Dimensions, Misfit, Piece, bolt_height, bolt_width }
 import ./commands { TypedSize }
@@ -8,7 +13,55 @@ import ./orders { Garment, Need, Order, Tailor }
 import ./picture { label }
 import ./planning
 import ./requests { Refused }
+import ./rival { Skill }
 import ./valuation { Appraisal, cents_per_coin }
+
+const rules = """
+  You and Ama have bought one bolt of cloth, and you take turns to cut it.
+  Make one straight cut right across an offcut. If either part then fits one of
+  your orders exactly, you take it. Whatever you leave, Ama may cut next.
+
+  Sizes are width x height, and the grain runs from left to right. A panel marked
+  ↔ or ↕ has to lie as it's written, and any other may be turned. One marked
+  @ (mango) or * (star) needs that motif on its center square.
+
+  A garment pays its fee when you have all of its panels. Cloth that no order can
+  use goes to the scraps (░). When the table is bare, the higher fees win.
+  """
+
+const command_list = """
+  Commands (a side may be just its first letter, and "cut" may be left out):
+    cut A left 3   cut a strip 3 deep off offcut A's left, right, top or bottom
+    cut B 6x2      cut a piece 6 wide and 2 high from offcut B's top left corner
+    take B         pick up an offcut that fits as it lies, in place of a cut
+    value B        list all that an offcut could give to each order book
+    cuts           list the moves that would give you a panel now
+    try A left 3   see what a move would do, and what Ama could take next
+    undo           take back your last move, and Ama's reply
+    hint           ask what Ama would do in your place
+    look           show the table again
+    help, quit
+  """
+
+pub const not_a_command: Text = "That isn't a command. Try \"cut A left 3\", or \"help\"."
+pub const list_dropped: Text = "You put that cut aside."
+pub const move_undone: Text = "You take back your last move."
+pub const nothing_to_undo: Text = "There's no move to take back."
+pub const left_unfinished: Text = "You put down your shears, and leave the duel unfinished."
+
+pub fn welcome(seed: Int, skill: Skill) -> List<Text> {
+  ["TAILORS SHARING A BOLT: deal {seed}, against Ama the {skill.name}", ""] + help()
+}
+
+pub fn help() -> List<Text> { [rules, "", command_list] }
+
+// The news comes after the picture, so that it's still in view on a short screen.
+pub fn screen(state: Game, news: [Text]) -> List<Text> {
+  var lines: List<Text> = [""]
+  lines += overview(state) + [""]
+  lines.extend(news)
+  lines
+}
 
 // The table and both order books.
 pub fn overview(state: Game) -> List<Text> {
@@ -133,8 +186,10 @@ pub fn takes(state: Game) -> List<Text> {
   lines
 }
 
+pub fn hint(state: Game, move: Move) -> Text { "Hint: {advice(state, move)}" }
+
 // Says what to type for a move, and which panel to get by it.
-pub fn advice(state: Game, move: Move) -> Text {
+fn advice(state: Game, move: Move) -> Text {
   offcut = state.bolt.offcuts[move.at]
   taking = if move.pick is some(pick) { ", to get {offer_text(pick, offcut)}" } else { "" }
   "{commands.spell(label(move.at), move.cut)}{taking}."

@@ -1,4 +1,5 @@
-// One sitting at the table: answers each of the player's lines, and plays Ama's turns.
+// One sitting at the table: answers each of the player's lines, and plays Ama's turns. It
+// decides what is said, and leaves the words to report.stet.
 import random
 import ./bolt { Taken }
 import ./commands { Command }
@@ -7,19 +8,6 @@ import ./orders { Tailor }
 import ./report
 import ./requests { could_mean }
 import ./rival { Skill }
-
-const rules = """
-  You and Ama have bought one bolt of cloth, and you take turns to cut it.
-  Make one straight cut right across an offcut. If either part then fits one of
-  your orders exactly, you take it. Whatever you leave, Ama may cut next.
-
-  Sizes are width x height, and the grain runs from left to right. A panel marked
-  ↔ or ↕ has to lie as it's written, and any other may be turned. One marked
-  @ (mango) or * (star) needs that motif on its center square.
-
-  A garment pays its fee when you have all of its panels. Cloth that no order can
-  use goes to the scraps (░). When the table is bare, the higher fees win.
-  """
 
 // How things stood before one of the player's moves. The generator is kept too, so that the same
 // move gets the same reply again.
@@ -56,9 +44,7 @@ pub fn start(seed: Int, skill: Skill, first: Tailor) -> (Session, List<Text>) {
   var state = Game(orders.deal(seed), first), rng = random.new(seed)
   told = if first is :rival { play_rival(edit state, skill, edit rng) } else { [] }
   session = Session { state, skill, rng }
-  var lines: List<Text> = ["TAILORS SHARING A BOLT: deal {seed}, against Ama the {skill.name}", ""]
-  lines += [rules, "", commands.summary]
-  lines += session.show(told)
+  lines = report.welcome(seed, skill) + session.show(told)
   (session, lines)
 }
 
@@ -134,9 +120,7 @@ pub fn Session.respond(edit self, line: Str) -> List<Text> {
   // These answer at once, since they never wait for Ama's search.
   claim if asked is some(:cuts | :preview(_) | :undo) { rival.choose never called }
 
-  command =
-    commands.parse(line) else return ["That isn't a command. Try \"cut A left 3\", or \"help\"."]
-
+  command = commands.parse(line) else return [report.not_a_command]
   @obey(command) catch requests.Refused(refused) { report.refusal(@state, @choices, refused) }
 }
 
@@ -149,7 +133,7 @@ fn Session.obey(edit self, take command: Command) -> List<Text> {
     :undo => @undo()
     :hint => [@hint()]
     :look => @show([])
-    :help => [rules, "", commands.summary]
+    :help => report.help()
     :blank => [report.prompt(@state, @choices)]
     :quit => {
       @has_quit = true
@@ -221,21 +205,21 @@ fn Session.preview(self, moves: [Move]) -> List<Text> {
 fn Session.undo(edit self) -> List<Text> {
   if not @choices.is_empty() {
     @choices.clear()
-    return ["You put that cut aside.", report.prompt(@state, @choices)]
+    return [report.list_dropped, report.prompt(@state, @choices)]
   }
 
-  Checkpoint { state, rng } = @earlier.pop() else return ["There's no move to take back."]
+  Checkpoint { state, rng } = @earlier.pop() else return [report.nothing_to_undo]
   @state = state
   @rng = rng
   @moves_taken_back += 1
-  @show(["You take back your last move."])
+  @show([report.move_undone])
 }
 
 // It draws from a copy of the generator, so that asking doesn't change what Ama does later.
 fn Session.hint(self) -> Text {
   var rng = copy @rng
   move = rival.choose(@state, @skill, edit rng)
-  "Hint: {report.advice(@state, move)}"
+  report.hint(@state, move)
 }
 
 fn Session.play_round(edit self, move: Move) -> List<Text> {
@@ -293,16 +277,13 @@ fn play(edit state: Game, move: Move) -> List<Text> {
   report.turn(before, move, state)
 }
 
-// The news comes after the picture, so that it's still in view on a short screen.
+// Shows the table and this news, and then the prompt or the verdict.
 fn Session.show(self, news: [Text]) -> List<Text> {
-  var lines: List<Text> = [""]
-  lines += report.overview(@state) + [""]
-  lines.extend(news)
-  if @state.is_over() {
-    lines += report.verdict(@state, @moves_taken_back)
+  ending: List<Text> = if @state.is_over() {
+    report.verdict(@state, @moves_taken_back)
   } else {
-    lines.push(report.prompt(@state, @choices))
+    [report.prompt(@state, @choices)]
   }
 
-  lines
+  report.screen(@state, news) + ending
 }
