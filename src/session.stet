@@ -1,8 +1,10 @@
 // One sitting at the table: answers each of the player's lines, and plays Ama's turns. It
 // decides what is said, and leaves the words to report.stet.
+part session_terms
+
 import random
 import ./bolt { Taken }
-import ./commands { Command }
+import ./commands { Command, Request }
 import ./game { Game, Move, Pick, most_turns, turns_left }
 import ./orders { Tailor }
 import ./report
@@ -54,80 +56,49 @@ pub fn Session.is_finished(self) -> Bool { @has_quit or @state.is_over() }
 pub fn Session.respond(edit self, line: Str) -> List<Text> {
   require not @is_finished()
 
-  // A line that doesn't ask for a legal move, or to undo one, costs me nothing: the table, the
-  // turn, a list that's waiting, Ama's generator and the moves that stand all stay as they were.
+  // Only a legal move, `undo` and `quit` change anything.
   spec asked = commands.parse(line)
-  claim if asked is not some(:undo)
-      and every move: Move { not (old self).is_asked_for(asked, move) } {
-    identical(self, Session { ..old self, has_quit: @has_quit })
-  }
-
+  claim if not (old self).is_asked_to_change(asked) { has_stood_still(old self, self) }
+  claim if asked is some(:undo) { has_undone(old self, self) }
   claim @has_quit == (asked is some(:quit))
 
-  // A line that does ask for one is played, or else its choices are listed and the table waits.
+  // A legal move is played, or else its choices are listed. A number gets me its very piece.
   claim every move: Move {
     if (old self).is_asked_for(asked, move) {
       Session.play_round called
-        or (identical(self, Session { ..old self, choices: @choices })
-          and asked is not some(:play(:choose(_)))
-          and @choices == @state.moves_for(move.at, move.cut)
-          and @choices.size > 1)
+        or (has_listed(old self, self, asked) and @choices == @state.moves_for(move.at, move.cut))
     }
   }
 
+  claim if asked is some(:play(:choose(number))) { has_got_choice(old self, self, number) }
+
+  // At most one move is played. It's one that I asked for, and it can be taken back.
   claim Session.play_round.calls.size <= 1
+  claim if Session.play_round called { has_moved_on(old self, self) }
   claim before Session.play_round(sitting, move) {
     identical(sitting, old self) and (old self).is_asked_for(asked, move)
   }
 
-  // Typing a choice's number gets me its very piece, as its panel.
-  claim if asked is some(:play(:choose(number)))
-      and (old @choices).get(number - 1)?.pick is some(pick) {
-    has_gained(old @state, @state, pick)
-  }
-
-  // A move that's played can be taken back: how things stood before it is kept.
-  claim if Session.play_round called { has_moved_on(old self, self) }
-
-  // With a list waiting, `undo` only drops it. Otherwise it goes back a move, if there is one.
-  claim if asked is some(:undo) {
-    if (old @choices).is_empty() and not (old @earlier).is_empty() {
-      has_gone_back(old self, self)
-    } else {
-      identical(self, Session { ..old self, choices: [] })
-    }
-  }
-
-  // `try` tells of the moves that the same words would play, on the table as it is.
+  // A line leads to the same moves, in the same order, whether it's tried or played.
   claim before Session.preview(sitting, moves) {
     identical(sitting, old self)
       and asked is some(:preview(request))
-      and every move in moves { could_mean(sitting.state, sitting.choices, request, move) }
-  }
-
-  // A line leads to the same moves, in the same order, whether it's tried or played.
-  claim before Session.preview(sitting, moves) {
-    asked is some(:preview(request))
-      and moves == requests.moves_for(sitting.state, sitting.choices, request)
+      and moves == sitting.moves_for(request)
   }
 
   claim before Session.play_or_ask(sitting, moves) {
     identical(sitting, old self)
       and asked is some(:play(request))
-      and moves == requests.moves_for(sitting.state, sitting.choices, request)
+      and moves == sitting.moves_for(request)
   }
 
   // These answer at once, since they never wait for Ama's search.
   claim if asked is some(:cuts | :preview(_) | :undo) { rival.choose never called }
 
   command = commands.parse(line) else return [report.not_a_command]
-  @obey(command) catch requests.Refused(refused) { report.refusal(@state, @choices, refused) }
-}
-
-fn Session.obey(edit self, take command: Command) -> List<Text> {
   match take command {
-    :play(request) => @play_or_ask(requests.moves_for(@state, @choices, request))
-    :preview(request) => @preview(requests.moves_for(@state, @choices, request))
+    :play(request) => @play_or_ask(@moves_for(request))
+    :preview(request) => @preview(@moves_for(request))
     :value(name) => report.uses(@state, requests.offcut_named(@state, name))
     :cuts => report.takes(@state)
     :undo => @undo()
@@ -139,39 +110,18 @@ fn Session.obey(edit self, take command: Command) -> List<Text> {
       @has_quit = true
       []
     }
+  } catch requests.Refused(refused) {
+    report.refusal(@state, @choices, refused)
   }
 }
 
-spec fn Session.is_asked_for(self, command: Command?, move: Move) -> Bool {
-  command is some(:play(request)) and could_mean(@state, @choices, request, move)
-}
+fn Session.moves_for(self, take request: Request) -> List<Move> {
+  // Whether it's then tried or played, each is a legal move that the request could mean.
+  claim if succeeds {
+    every move in result { could_mean(@state, @choices, old request, move) }
+  }
 
-// One more move stands, and its checkpoint has the table and the generator from before it.
-spec fn has_moved_on(before: Session, after: Session) -> Bool {
-  after.earlier.last() is some(point)
-    and identical(point.state, before.state)
-    and identical(point.rng, before.rng)
-    and identical(after.earlier[..after.earlier.size - 1], before.earlier[..])
-    and after.skill == before.skill
-    and after.moves_taken_back == before.moves_taken_back
-}
-
-// Everything is as it was before the last move that stood, apart from the count and any list.
-spec fn has_gone_back(before: Session, after: Session) -> Bool {
-  before.earlier.last() is some(point)
-    and identical(after.state, point.state)
-    and identical(after.rng, point.rng)
-    and identical(after.earlier[..], before.earlier[..before.earlier.size - 1])
-    and after.skill == before.skill
-    and after.choices.is_empty()
-    and after.moves_taken_back == before.moves_taken_back + 1
-}
-
-// The pick is the first panel that was taken between the two positions.
-spec fn has_gained(before: Game, after: Game, pick: Pick) -> Bool {
-  (before.bolt.panels + [Taken { piece: pick.piece, need: pick.need }]).is_prefix_of(
-    after.bolt.panels
-  )
+  requests.moves_for(@state, @choices, request)
 }
 
 // Plays the move if there's just one, and otherwise asks which to play.
@@ -222,6 +172,17 @@ fn Session.hint(self) -> Text {
   report.hint(@state, move)
 }
 
+// Shows the table and this news, and then the prompt or the verdict.
+fn Session.show(self, news: [Text]) -> List<Text> {
+  ending: List<Text> = if @state.is_over() {
+    report.verdict(@state, @moves_taken_back)
+  } else {
+    [report.prompt(@state, @choices)]
+  }
+
+  report.screen(@state, news) + ending
+}
+
 fn Session.play_round(edit self, move: Move) -> List<Text> {
   proved require @state.allows(move)
 
@@ -245,20 +206,6 @@ fn Session.play_round(edit self, move: Move) -> List<Text> {
   @show(told)
 }
 
-// Only claims call this. It says all that a round depends on.
-fn after_round(
-  take state: Game,
-  skill: Skill,
-  take rng: random.Rng,
-  move: Move,
-) -> (Game, random.Rng) {
-  proved require state.allows(move)
-
-  _ = play(edit state, move)
-  if not state.is_over() { _ = play_rival(edit state, skill, edit rng) }
-  (state, rng)
-}
-
 fn play_rival(edit state: Game, skill: Skill, edit rng: random.Rng) -> List<Text> {
   claim succeeds and state.turn != old state.turn
 
@@ -275,15 +222,4 @@ fn play(edit state: Game, move: Move) -> List<Text> {
   before = copy state
   state.play(move) catch _ { panic("the game refused a move that it had listed") }
   report.turn(before, move, state)
-}
-
-// Shows the table and this news, and then the prompt or the verdict.
-fn Session.show(self, news: [Text]) -> List<Text> {
-  ending: List<Text> = if @state.is_over() {
-    report.verdict(@state, @moves_taken_back)
-  } else {
-    [report.prompt(@state, @choices)]
-  }
-
-  report.screen(@state, news) + ending
 }
