@@ -129,8 +129,8 @@ fn offcuts(state: Game) -> List<Text> {
   var lines: List<Text> = [side_by_side("Offcut  Worth to you", "Worth to Ama")]
   for at, piece in state.bolt.offcuts {
     name = "{label(at)} {piece.size_text()}".pad_end(8)
-    mine = valuation.appraise(state, piece, :player).map(best => appraisal_text(best))
-    hers = valuation.appraise(state, piece, :rival).map(best => appraisal_text(best))
+    mine = valuation.best_use(state, piece, :player).map(best => appraisal_text(best))
+    hers = valuation.best_use(state, piece, :rival).map(best => appraisal_text(best))
     lines.push(side_by_side(name + (mine else "   -"), hers else "   -"))
   }
 

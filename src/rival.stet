@@ -3,7 +3,7 @@
 import random
 import ./game { Game, Move }
 import ./orders { Tailor }
-import ./valuation { book_worth }
+import ./rough_valuation { rough_book_worth }
 
 pub table Skill | turns_ahead: Int {
   apprentice    | 1
@@ -101,7 +101,7 @@ fn lead_after(state: Game, turns: Int, floor: Int, ceiling: Int, edit killers: K
 }
 
 fn lead(state: Game) -> Int {
-  book_worth(state, state.turn) - book_worth(state, state.turn.other())
+  rough_book_worth(state, state.turn) - rough_book_worth(state, state.turn.other())
 }
 
 // Trying the good moves first lets the search skip more.

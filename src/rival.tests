@@ -23,7 +23,7 @@ test "spoils a rich panel that's one cut away" {
 // Tries every line of play, with no shortcuts.
 fn plain_lead(state: Game, turns: Int) -> Int {
   if turns == 0 or state.is_over() {
-    return book_worth(state, state.turn) - book_worth(state, state.turn.other())
+    return rough_book_worth(state, state.turn) - rough_book_worth(state, state.turn.other())
   }
 
   state.moves().map(move => plain_worth(state, move, turns)).max() else panic("no move")

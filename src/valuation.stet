@@ -1,12 +1,12 @@
-// What the cloth on the table is worth to an order book.
+// What an offcut is worth to an order book, as the player is shown it.
 //
-// An open order is worth its fee, times the chance of getting each panel that it lacks. The player
-// is shown values that go by where each panel would lie. The rival plays by a rougher estimate.
+// An open order is worth its fee, times the chance of getting each panel that it lacks. These
+// values go by where each panel would lie. Ama doesn't play by them, but by rough_valuation.stet.
 import ./cloth { Piece }
 import ./fitting { CutCount, Place, sides_to_cut }
 import ./game { Game }
 import ./layout
-import ./orders { Need, Order, Tailor }
+import ./orders { Need, Tailor }
 import ./planning { is_sound_place, leaves_room, rest_of_order }
 
 // Worth is counted in hundredths of a coin.
@@ -22,13 +22,13 @@ table chance(cuts: CutCount) -> Int {
   4 => 30
 }
 
-fn reduced(cents: Int, cuts: CutCount) -> Int { cents * chance(cuts) / 100 }
+pub fn reduced(cents: Int, cuts: CutCount) -> Int { cents * chance(cuts) / 100 }
 
-// The best use that a tailor has for an offcut.
+// One use for an offcut: the panel that it could give, how many cuts away that is, and the worth.
 pub data Appraisal { need: Need, cuts: CutCount, cents: Int }
 
 // Returns none if the offcut can't give any panel that the tailor wants.
-pub fn appraise(state: Game, piece: Piece, tailor: Tailor) -> Appraisal? {
+pub fn best_use(state: Game, piece: Piece, tailor: Tailor) -> Appraisal? {
   uses_for(state, piece, tailor).max_by(appraisal => appraisal.cents)
 }
 
@@ -66,7 +66,7 @@ pub fn use_for(state: Game, piece: Piece, need: Need) -> Appraisal? {
 
     nearest = places.filter(place => place.cuts == cuts and leaves_room(state, place.rect, need))
     if not nearest.is_empty() {
-      return Appraisal { need, cuts, cents: best_worth(state, need, nearest) }
+      return Appraisal { need, cuts, cents: shown_worth(state, need, nearest) }
     }
   }
 
@@ -75,7 +75,7 @@ pub fn use_for(state: Game, piece: Piece, need: Need) -> Appraisal? {
 
 // Values the order that `need` belongs to, given that this panel comes from the best of these
 // places, and each other panel from cloth that's clear of it. Two of those may share cloth.
-fn best_worth(state: Game, need: Need, places: [Place]) -> Int {
+fn shown_worth(state: Game, need: Need, places: [Place]) -> Int {
   proved require not places.is_empty()
 
   fee = need.panel.garment.fee * cents_per_coin
@@ -84,7 +84,7 @@ fn best_worth(state: Game, need: Need, places: [Place]) -> Int {
     sources =
       state.bolt.offcuts.flat_map(piece => fitting.places_in(state.deal.print, piece, panel.shape))
     for at, place in places {
-      cuts = fewest_clear_of(sources, place.rect) else panic("the place leaves room for the rest")
+      cuts = shown_cuts_beside(sources, place.rect) else panic("the place leaves room for the rest")
       worths[at] = reduced(worths[at], cuts)
     }
   }
@@ -93,49 +93,11 @@ fn best_worth(state: Game, need: Need, places: [Place]) -> Int {
 }
 
 // Returns the fewest cuts that would free one of these places, of those that are clear of `taken`.
-fn fewest_clear_of(places: [Place], taken: Piece) -> CutCount? {
+fn shown_cuts_beside(places: [Place], taken: Piece) -> CutCount? {
   var fewest: CutCount? = none
   for place in places {
     if layout.are_apart(place.rect, taken) { fewest = fitting.fewer(fewest, place.cuts) }
   }
 
   fewest
-}
-
-// Returns the fees that the tailor has earned, and the rough worth of their open orders.
-pub fn book_worth(state: Game, tailor: Tailor) -> Int {
-  var cents = state.earned(tailor) * cents_per_coin
-  for order in state.deal.orders {
-    if order.tailor == tailor and state.is_open(order) { cents += rough_worth(state, order) }
-  }
-
-  cents
-}
-
-// Values an open order as if each panel that it lacks came from whichever offcut suits it best,
-// even where two of them would need the same cloth.
-fn rough_worth(state: Game, order: Order) -> Int {
-  var cents = order.garment.fee * cents_per_coin
-  for need in state.wanted {
-    if need.order() == order { cents = reduced(cents, fewest_cuts(state, need)) }
-  }
-
-  cents
-}
-
-fn fewest_cuts(state: Game, need: Need) -> CutCount {
-  proved require state.wanted.has(need)
-
-  claim never panics
-
-  var fewest: CutCount? = none
-  for at, piece in state.bolt.offcuts {
-    invariant fewest is not none or every seen in state.bolt.offcuts[..at] {
-      not fitting.holds(state.deal.print, seen, need.panel.shape)
-    }
-
-    fewest = fitting.fewer(fewest, fitting.cuts_needed(state.deal.print, piece, need.panel.shape))
-  }
-
-  fewest else panic("an order stays open only while each of its panels can be cut")
 }
