@@ -79,7 +79,9 @@ pub spec fn sides_to_cut(inner: Piece, outer: Piece) -> Int {
 }
 
 // A panel has four sides, and each takes at most one cut.
-pub type CutCount = Int where 0 <= it <= 4
+pub const most_cuts = 4
+
+pub type CutCount = Int where 0 <= it <= most_cuts
 
 // Where a panel could lie in a piece, and how many cuts would free it from there.
 pub data Place { rect: Piece, cuts: CutCount }

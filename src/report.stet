@@ -108,9 +108,8 @@ fn progress(state: Game, order: Order) -> Text {
 fn need_text(state: Game, need: Need) -> Text {
   if state.has_panel(need) { return "✓" }
   shape = shape_text(need.panel.shape)
-  near = state.bolt.offcuts.find_where(
-    piece => valuation.use_for(state, piece, need)?.cuts is some(0 | 1)
-  )
+  near =
+    state.bolt.offcuts.find_where(piece => valuation.cuts_away(state, piece, need) is some(0 | 1))
   if near is some(at) { "{shape}:{label(at)}" } else { shape }
 }
 

@@ -3,7 +3,7 @@
 // An open order is worth its fee, times the chance of getting each panel that it lacks. These
 // values go by where each panel would lie. Ama doesn't play by them, but by rough_valuation.stet.
 import ./cloth { Piece }
-import ./fitting { CutCount, Place, sides_to_cut }
+import ./fitting { CutCount, Place, most_cuts, sides_to_cut }
 import ./game { Game }
 import ./layout
 import ./orders { Need, Tailor }
@@ -37,20 +37,39 @@ pub fn uses_for(state: Game, piece: Piece, tailor: Tailor) -> List<Appraisal> {
 }
 
 // Values an offcut for one panel, or returns none if it has no use for it.
-pub fn use_for(state: Game, piece: Piece, need: Need) -> Appraisal? {
-  // An offcut is never valued for a panel that it can't give without losing the order.
-  claim if result is some(use) {
-    use.need == need and any place: Piece {
-      is_sound_place(state, place, piece, need) and sides_to_cut(place, piece) == use.cuts
-    }
+fn use_for(state: Game, piece: Piece, need: Need) -> Appraisal? {
+  claim is_cuts_away(state, piece, need, result?.cuts)
+  claim if result is some(use) { use.need == need }
+
+  places = nearest_places(state, piece, need)
+  cuts = try places.first()?.cuts
+  Appraisal { need, cuts, cents: shown_worth(state, need, places) }
+}
+
+// Like `use_for`, for when only the count of cuts is wanted.
+pub fn cuts_away(state: Game, piece: Piece, need: Need) -> CutCount? {
+  claim is_cuts_away(state, piece, need, result)
+
+  nearest_places(state, piece, need).first()?.cuts
+}
+
+// An offcut is never counted on for a panel that it can't give without losing the order. No place
+// that keeps the order is overlooked, and none is fewer cuts away.
+spec fn is_cuts_away(state: Game, piece: Piece, need: Need, count: CutCount?) -> Bool {
+  is_there = count is none or any place: Piece {
+    is_sound_place(state, place, piece, need) and count == sides_to_cut(place, piece)
   }
 
-  // No place that keeps the order is overlooked, and none is fewer cuts away.
-  claim every place: Piece {
+  is_there and every place: Piece {
     if is_sound_place(state, place, piece, need) {
-      result is some(use) and use.cuts <= sides_to_cut(place, piece)
+      count is some(cuts) and cuts <= sides_to_cut(place, piece)
     }
   }
+}
+
+// Of the panel's places in this offcut that keep its order, lists those that take the fewest cuts.
+fn nearest_places(state: Game, piece: Piece, need: Need) -> List<Place> {
+  claim is_cuts_away(state, piece, need, result.first()?.cuts)
 
   places = fitting.places_in(state.deal.print, piece, need.panel.shape)
   prove every rect: Piece {
@@ -59,18 +78,16 @@ pub fn use_for(state: Game, piece: Piece, need: Need) -> Appraisal? {
     }
   }
 
-  for cuts in 0..5 {
+  for cuts in 0..most_cuts + 1 {
     invariant every place in places {
       place.cuts >= cuts or not leaves_room(state, place.rect, need)
     }
 
     nearest = places.filter(place => place.cuts == cuts and leaves_room(state, place.rect, need))
-    if not nearest.is_empty() {
-      return Appraisal { need, cuts, cents: shown_worth(state, need, nearest) }
-    }
+    if not nearest.is_empty() { return nearest }
   }
 
-  none
+  []
 }
 
 // Values the order that `need` belongs to, given that this panel comes from the best of these
