@@ -392,7 +392,16 @@ fn close_lost_orders(edit wanted: List<Need>, deal: Deal, bolt: Bolt) {
 
 // Lists the panels that an order still wants. There are none once it's sewn or lost.
 pub fn still_wanted(wanted: [Need], order: Order) -> List<Panel> {
+  claim every panel: Panel {
+    result.has(panel)
+      == (panel.garment == order.garment and wanted.has(Need { tailor: order.tailor, panel }))
+  }
+
+  // They're few enough to lay out, and are fewer still if one of the garment's panels is left out.
   claim result.size <= layout.most_panels
+  claim every panel: Panel {
+    if panel.garment == order.garment and not result.has(panel) { result.size < layout.most_panels }
+  }
 
   Panel.all.filter(
     panel => panel.garment == order.garment and wanted.has(Need { tailor: order.tailor, panel })

@@ -152,6 +152,11 @@ pub fn chances(state: Game) -> Chances {
     if can_take(state, need) { is_last_panel(state, need) == would_finish(state, need) }
   }
 
+  // An order's last panel has no twin to stand for it.
+  prove every need in state.wanted, other in state.wanted {
+    if would_finish(state, need) and other.order() == need.order() { other == need }
+  }
+
   Chances { to_finish: garments_of(last), to_add_to: garments_of(others) }
 }
 
@@ -188,7 +193,12 @@ spec fn would_finish(state: Game, need: Need) -> Bool {
 fn is_last_panel(state: Game, need: Need) -> Bool {
   claim if state.wanted.has(need) { result == would_finish(state, need) }
 
-  rest_of_order(state, need).is_empty()
+  rest = rest_of_order(state, need)
+  prove if state.wanted.has(need) and rest.first() is some(panel) {
+    panel != need.panel and lacked_by(state.bolt.panels, need.order()).has(panel)
+  }
+
+  rest.is_empty()
 }
 
 // Lists each garment once, with the highest fee first.
