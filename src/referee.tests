@@ -42,20 +42,22 @@ fn Referee.suits(self, r: Rect, panel: Panel) -> Bool {
       ))
 }
 
-fn Referee.could_give(self, r: Rect, panel: Panel) -> Bool {
+// Tries the panel in every place in the rectangle, until one that suits it is accepted.
+fn Referee.any_place(self, r: Rect, panel: Panel, accepts: fn(Rect) -> Bool) -> Bool {
   shape = panel.shape
   for (width, height) in [(shape.long, shape.short), (shape.short, shape.long)] {
     for left in r.left..=r.right - width {
       for top in r.top..=r.bottom - height {
-        if @suits(Rect { left, top, right: left + width, bottom: top + height }, panel) {
-          return true
-        }
+        place = Rect { left, top, right: left + width, bottom: top + height }
+        if @suits(place, panel) and accepts(place) { return true }
       }
     }
   }
 
   false
 }
+
+fn Referee.could_give(self, r: Rect, panel: Panel) -> Bool { @any_place(r, panel, _ => true) }
 
 // Lists every way to deal the panels into two heaps.
 fn heaps(panels: [Panel]) -> List<(List<Panel>, List<Panel>)> {
@@ -207,28 +209,40 @@ fn outcome_of(state: Game, move: game.Move) -> Outcome {
   Outcome { from, parts: divide(from, move.cut), taken }
 }
 
-test "a whole duel goes as the referee says" (seed: Int, first: Tailor) {
+// A position, as the game and the referee each have it.
+data Position { state: Game, referee: Referee }
+data Turn { before: Position, move: game.Move, after: Position }
+
+// Plays a random duel to its end, with the referee following each move.
+fn refereed_duel(seed: Int, first: Tailor) -> List<Turn> {
   deal = orders.deal(seed)
-  var state = Game(deal, first), rng = random.new(seed)
-  var referee = Referee { deal, turn: first }
+  var now = Position { state: Game(deal, first), referee: Referee { deal, turn: first } }
+  var turns = List<Turn>(), rng = random.new(seed)
+  while not now.state.is_over() {
+    before = copy now
+    move = random_move(now.state, edit rng)
+    now.referee.apply(outcome_of(now.state, move))
+    now.state.play(move)
+    turns.push(Turn { before, move, after: now })
+  }
 
-  while not referee.table.is_empty() {
-    expect not state.is_over()
-    moves = state.moves()
-    outcomes = referee.outcomes()
+  expect not turns.is_empty()
+  turns
+}
+
+test "a whole duel goes as the referee says" (seed: Int, first: Tailor) {
+  for turn in refereed_duel(seed, first) {
+    moves = turn.before.state.moves()
+    outcomes = turn.before.referee.outcomes()
     expect moves.size == outcomes.size
-    expect Set.of(moves.map(move => outcome_of(state, move))) == outcomes
+    expect Set.of(moves.map(move => outcome_of(turn.before.state, move))) == outcomes
 
-    move = random_move(state, edit rng)
-    referee.apply(outcome_of(state, move))
-    state.play(move)
-
+    Position { state, referee } = turn.after
     expect state.turn == referee.turn and state.wanted == referee.wanted()
     expect Set.of(state.bolt.offcuts.map(piece => rect(piece))) == Set.of(referee.table)
     for tailor in Tailor.all { expect state.earned(tailor) == referee.fees(tailor) }
+    expect state.is_over() == referee.table.is_empty()
   }
-
-  expect state.is_over()
 }
 
 // Random duels seldom leave a whole garment to one tight offcut, so this tries every small one.
@@ -350,14 +364,17 @@ fn sizes_in(lines: [Text]) -> List<Text> {
   sizes.split_text(", ").map(size => "{size}").sorted()
 }
 
+// The picture has a row for each row of squares, and one above and below each for the cuts.
+const picture_rows = 2 * cloth.bolt_height + 1
+
 fn expect_books(state: Game, referee: Referee) {
   // The books come just below the picture. The referee doesn't letter the offcuts itself.
   offcuts = state.bolt.offcuts.map(piece => rect(piece))
   (mine, hers) = (referee.book(:player, offcuts), referee.book(:rival, offcuts))
   shown = report.overview(state)
-  expect shown[..19] == picture.draw(state.bolt, referee.deal.print)
-  for row in 0..6 {
-    expect shown[19 + row].words().list().join(" ") == "{mine[row]} {hers[row]}"
+  expect shown[..picture_rows] == picture.draw(state.bolt, referee.deal.print)
+  for row, line in single_spaced(shown[picture_rows..picture_rows + mine.size]) {
+    expect line == "{mine[row]} {hers[row]}"
   }
 }
 
@@ -365,45 +382,32 @@ test "each turn, the books and the verdict are told as the referee saw them" (
   seed: Int,
   first: Tailor,
 ) {
-  deal = orders.deal(seed)
-  var state = Game(deal, first), referee = Referee { deal, turn: first }, rng = random.new(seed)
-  while not state.is_over() {
-    (before, referee_before) = (copy state, copy referee)
-    move = random_move(state, edit rng)
-    outcome = outcome_of(state, move)
-    referee.apply(outcome)
-    state.play(move)
-
-    var told = report.turn(before, move, state)
+  for turn in refereed_duel(seed, first) {
+    Turn { before, move, after } = turn
+    Position { state, referee } = after
+    var told = report.turn(before.state, move, state)
     if not referee.swept.is_empty() {
       at = told.find_where(line => line.contains("scrap basket")) else panic("no scraps are told")
       expect sizes_in(told.split_off(at)) == referee.swept.map(r => r.size()).sorted()
     }
 
-    expect told == news(referee_before, move.cut, outcome, referee)
+    expect told == news(before.referee, move.cut, outcome_of(before.state, move), referee)
     expect_books(state, referee)
+    if state.is_over() { expect report.verdict(state) == referee.verdict() }
   }
-
-  expect report.verdict(state) == referee.verdict()
 }
 
 data Place { rect: Rect, cuts: Int }
 
-// Tries the panel in every place, and counts its sides that aren't on the edge.
+// Lists every place for the panel, and counts its sides that aren't on the edge.
 fn Referee.places(self, r: Rect, panel: Panel) -> List<Place> {
   var places = List<Place>()
-  shape = panel.shape
-  for (width, height) in [(shape.long, shape.short), (shape.short, shape.long)] {
-    for left in r.left..=r.right - width {
-      for top in r.top..=r.bottom - height {
-        (right, bottom) = (left + width, top + height)
-        place = Rect { left, top, right, bottom }
-        if not @suits(place, panel) { continue }
-        inside = [left != r.left, top != r.top, right != r.right, bottom != r.bottom]
-        places.push(Place { rect: place, cuts: inside.count(is_inside => is_inside) })
-      }
-    }
-  }
+  _ = @any_place(r, panel, place => {
+    Rect { left, top, right, bottom } = place
+    inside = [left != r.left, top != r.top, right != r.right, bottom != r.bottom]
+    places.push(Place { rect: place, cuts: inside.count(is_inside => is_inside) })
+    false
+  })
 
   places
 }
@@ -473,14 +477,7 @@ fn expect_values(state: Game, referee: Referee) {
 }
 
 test "each offcut is valued for both books as the referee works it out" (seed: Int) {
-  deal = orders.deal(seed)
-  var state = Game(deal, :player), referee = Referee { deal, turn: :player }, rng = random.new(seed)
-  while not state.is_over() {
-    expect_values(state, referee)
-    move = random_move(state, edit rng)
-    referee.apply(outcome_of(state, move))
-    state.play(move)
-  }
+  for turn in refereed_duel(seed, :player) { expect_values(turn.before.state, turn.before.referee) }
 }
 
 // Which side of the offcut a part of it lies against, and how deep it is. It's none for the whole.
@@ -532,16 +529,11 @@ test "cuts lists just the panels that the referee would let me take, in order" (
   seed: Int,
   first: Tailor,
 ) {
-  deal = orders.deal(seed)
-  var state = Game(deal, first), referee = Referee { deal, turn: first }, rng = random.new(seed)
-  while not state.is_over() {
+  for turn in refereed_duel(seed, first) {
+    Position { state, referee } = turn.before
     if state.turn is :player {
       expect report.takes(state) == referee.listing(state.bolt.offcuts.map(piece => rect(piece)))
     }
-
-    move = random_move(state, edit rng)
-    referee.apply(outcome_of(state, move))
-    state.play(move)
   }
 }
 
@@ -582,25 +574,29 @@ fn Referee.forecast(self, outcome: Outcome) -> List<Text> {
   lines
 }
 
-// What `try` should say of a cut or a pick-up: a line about the cut, and then one block per choice.
-fn Referee.preview(self, from: Rect, cut: Cut?) -> (List<Text>, List<List<Text>>) {
+// The parts of a cut, starting with the one on the side that it names.
+fn named_first(from: Rect, cut: Cut?) -> List<Rect> {
   parts = divide(from, cut)
-  (named, other) = if cut?.side is some(:right | :bottom) {
-    (parts[1], parts[0])
-  } else {
-    (parts[0], parts[parts.size - 1])
-  }
+  if cut?.side is some(:right | :bottom) { parts.reversed() } else { parts }
+}
 
-  var heading = List<Text>()
-  if cut is not none {
-    heading.push("That cuts the {from.size()} into {named.size()} and {other.size()}.")
-  }
-
-  choices = @outcomes()
+// The ways to finish a cut or a pick-up. Those that take the part on the named side come first.
+fn Referee.choices(self, from: Rect, cut: Cut?) -> List<Outcome> {
+  (parts, named) = (divide(from, cut), named_first(from, cut)[0])
+  @outcomes()
     .keys()
     .filter(outcome => outcome.from == from and outcome.parts == parts)
     .sorted_by(outcome => outcome.taken?.0 != named)
-  (heading, choices.map(outcome => @forecast(outcome)))
+}
+
+// What `try` should say of a cut or a pick-up: a line about the cut, and then one block per choice.
+fn Referee.preview(self, from: Rect, cut: Cut?) -> (List<Text>, List<List<Text>>) {
+  var heading = List<Text>()
+  if named_first(from, cut) is [named, other] {
+    heading.push("That cuts the {from.size()} into {named.size()} and {other.size()}.")
+  }
+
+  (heading, @choices(from, cut).map(outcome => @forecast(outcome)))
 }
 
 // The same line, measured from the opposite side.
@@ -682,15 +678,10 @@ test "a cut by size frees just that corner, and does what try said it would" (
     line = "{label(move.at)} {corner.size()}"
     cut = cut_for(corner, from)
 
-    // The referee's choices for the corner come first.
-    choices = referee.outcomes()
-      .keys()
-      .filter(outcome => outcome.from == from and outcome.parts == parts)
-      .sorted_by(outcome => outcome.taken?.0 != corner)
-    heading = referee.preview(from, cut).0
-    expect sitting.respond("try {line}")
-      == heading + choices.flat_map(outcome => referee.forecast(outcome))
+    (heading, blocks) = referee.preview(from, cut)
+    expect sitting.respond("try {line}") == heading + blocks.flat_map(all => all)
 
+    choices = referee.choices(from, cut)
     var answer = sitting.respond(line)
     chosen = rng.below(choices.size)
     if choices.size > 1 { answer = sitting.respond("{chosen + 1}") }
