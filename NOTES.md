@@ -32,8 +32,7 @@ taken back, and Ama's replies to them.
 
 ## Other rules
 - If a cut gives a part that fits, a panel has to be taken, and the tailor only chooses which.
-- The duel ends when no piece on the table can give a panel to an order that's still open. Equal
-  fees are a draw.
+- Equal fees are a draw.
 - Both books have fees of 5, 12, 15, 19 and 26, and never the same garment.
 - A plain panel may have motifs anywhere on it, and a centered motif may have others around it.
 - A turn takes at most one panel, even if both parts of the cut fit. The other stays on the table.
@@ -68,17 +67,20 @@ taken back, and Ama's replies to them.
   highest fee, then the panel's place in its order, then offcut, then left, right, top, bottom.
 - The warning in `cuts` is only about the order that the panel is for, and not others that the move
   would lose.
-- In a value, another panel's cuts are counted on its offcut as it lies now, before this panel is cut
-  out. So each 2x4 of a 4x4 is one cut away.
+- In a value, each of the order's other panels is counted at its fewest cuts from cloth that's clear
+  of this panel's place, though two of them may count on the same cloth. Those cuts are counted on
+  the offcut as it lies now, before this panel is cut out, so each 2x4 of a 4x4 is one cut away. If
+  several places have this panel's fewest cuts, the highest worth is shown.
+- The estimate that Ama and the hints play by takes each panel from wherever it's nearest, even if
+  another panel of the order needs that cloth.
 - `try` takes any move as I'd type it, or a waiting choice's number, and refuses it in the same words.
   Anything else after `try`, or nothing, isn't a command.
 - `try` gives the parts of a cut, the named side's first. Then, for each choice in the list's order,
   it gives what I'd take, the orders that would close, and Ama's chances or the duel's last score.
 - Ama's chances are the garments that she could take a panel for in her next turn, whether or not she
   would, highest fee first. One that lacks only that panel is on the `finish` line alone.
-- While a list is waiting, `undo` only drops it. It says "You put that cut aside.", even if the list
-  came from a pick-up.
-- `undo` goes back as far as my first turn, so Ama's opening cut under `--second` stays.
+- When `undo` drops a list, it says "You put that cut aside.", even if the list came from a pick-up.
+- Ama's opening cut under `--second` can't be taken back.
 - A finished duel ends the program, so its last move can't be taken back. The count of moves that I
   took back comes just above its last line, unless it's 0. Dropped lists and refusals don't count,
   and a duel that's left unfinished prints no count.

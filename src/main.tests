@@ -81,3 +81,19 @@ test "a rival that there isn't is refused, with the names of those that there ar
     expect run.stderr.contains("apprentice, journeyman, master")
   })
 }
+
+const readme: [u8] = embed "../README.md"
+
+test "the example in README.md runs as shown" with scenarios {
+  text = readme.utf8() else panic("it isn't text")
+  expect text.contains("Run `tmp/main --seed 7`.")
+  (_, some(rest)) = text.cut_text("```text\n") else panic("it has no example")
+  lines = rest.cut_text("```").0.lines()
+  typed = lines.filter_map(line => line.strip_prefix("> ")).join("\n")
+  printed = lines.filter(line => not line.starts_with("> ")).join("\n")
+
+  with_program(() => {
+    run = run_command("--seed 7", input: "{typed}\n")
+    expect run.stdout.cut_text("Your cut?\n").1 == "{printed}\n{unfinished}"
+  })
+}
